@@ -1,0 +1,55 @@
+// A queued certificate, and the order in which certificates are renewed.
+import time
+
+pub const max_name_bytes = 255
+
+// A name is one word, so that it can be printed and read back as part of a line.
+pub type Name = Text
+  where 1 <= it.size <= max_name_bytes, "has to be 1 to 255 bytes long",
+    is_one_word(it), "can't have spaces or control characters"
+
+fn is_one_word(text: Str) -> Bool {
+  for letter in text.chars {
+    if letter.is_space() or letter.is_unsafe_to_print() { return false }
+  }
+
+  true
+}
+
+pub data Certificate { name: Name, deadline: Moment, retries: Size = 0 }
+
+// The earlier deadline goes first, and names settle a tie.
+pub fn Certificate.comes_before(self, other: Certificate) -> Bool {
+  claim if @deadline != other.deadline { result == (@deadline < other.deadline) }
+  claim if @deadline == other.deadline { result == (@name < other.name) }
+
+  @deadline < other.deadline or (@deadline == other.deadline and @name < other.name)
+}
+
+// No tie is left to chance: of two different certificates, exactly one comes first.
+pub proof fn ties_are_settled(a: Certificate, b: Certificate) {
+  claim if a.name != b.name { a.comes_before(b) != b.comes_before(a) }
+}
+
+// Returns the certificate as it is after one more failed attempt.
+pub fn Certificate.retried(self, deadline: Moment) -> Certificate {
+  claim result.name == @name and result.deadline == deadline and result.retries == @retries + 1
+
+  Certificate { name: @name, deadline, retries: @retries + 1 }
+}
+
+pub fn Certificate.line(self) -> Text { "{@name} {time.Timestamp.of(@deadline)} {@retries}" }
+
+// Reads a date, which stands for the start of that day in UTC, an RFC 3339 time, or a length of
+// time from now, such as +6h.
+pub fn parse_time(text: Str, now: Moment) -> Moment? {
+  if text.strip_prefix("+") is some(length) {
+    wait = try time.parse_duration(length)
+    later = now + wait
+
+    // A time after the year 9999 couldn't be printed.
+    return if wait >= 0s and later.ms() <= time.max_millis { later } else { none }
+  }
+
+  if time.Date.parse(text) is some(date) { date.start_of_day() } else { time.parse(text) }
+}
