@@ -1,0 +1,12 @@
+test "a sealed page is intact until a byte changes, or it moves" (at: u16, flip: u8, number: u8) {
+  var page: Page = blank()
+  page[7] = 1
+  seal(edit page, number)
+  expect is_intact(page, number)
+  expect not is_intact(page, Int(number) + 1)
+
+  page[Int(at) % page_size] ^= flip
+  expect is_intact(page, number) == (flip == 0)
+}
+
+test "a page of zeros isn't intact" { expect not is_intact(blank(), each(0..20)) }

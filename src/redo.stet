@@ -1,0 +1,30 @@
+// The redo log's format: one record, and then its checksum.
+import bytes { Bytes }
+import crc
+import ./page { Damaged, Page }
+
+// All that a change does to the page file. It has whole pages, so replaying it mends a torn page,
+// and replaying it twice is the same as once.
+pub data Record {
+  old_page_count: Size,    // how many pages the file had before the change
+  pages: Map<Size, Page>,  // each page that was changed or added, by its number
+}
+
+Record is Bytes { is_saved = true }
+
+pub fn encode(record: Record) -> List<u8> {
+  var log = bytes.encode(record)
+  log.put_le32(crc.crc32c(0, log))
+  log
+}
+
+// The log is only ever replaced whole, so no crash can tear it. One that doesn't read back has been
+// damaged, and may hold a change that was reported as done.
+pub fn decode(log: [u8]) -> Record {
+  end = log.size - 4
+  if end < 0 or log.load_le32(end) != crc.crc32c(0, log[..end]) {
+    fail Damaged { problem: "the redo log fails its checksum" }
+  }
+
+  bytes.try_decode<Record>(log[..end]) else fail Damaged { problem: "the redo log can't be read" }
+}
