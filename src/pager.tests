@@ -1,0 +1,119 @@
+import system { FakeDisk }
+
+with Fs, Disk, FileInfo, FileControl = FakeDisk.new()
+
+// Adds a page, and writes the mark on every page.
+fn grow_and_mark(mark: u8) {
+  var pager = open("q")
+  pager.append()
+  for number in 0..pager.page_count { pager.modify(number)[0] = mark }
+  pager.commit()
+}
+
+fn marks() -> List<u8> {
+  var pager = open("q"), found = List<u8>()
+  for number in 0..pager.page_count { found.push(pager.read(number, contents => contents[0])) }
+  found
+}
+
+fn start_with_two_pages() {
+  io.make_folders("q")
+  grow_and_mark(1)
+  grow_and_mark(2)
+}
+
+// Returns whether the commit was reported as done.
+fn try_third_commit() -> Bool {
+  grow_and_mark(3) catch _ { return false }
+  true
+}
+
+fn expect_old_or_new(was_done: Bool) {
+  found = marks()
+  expect found == [3, 3, 3] or (not was_done and found == [2, 2])
+}
+
+test "a commit reaches the page file, and trims the log" {
+  start_with_two_pages()
+  expect marks() == [2, 2]
+  expect Fs.files["q/pages"].size == 2 * page_size and not Fs.files.has("q/redo.log")
+}
+
+test "edits that aren't committed are dropped" {
+  start_with_two_pages()
+  var pager = open("q")
+  pager.modify(0)[0] = 9
+  expect pager.read(0, contents => contents[0]) == 9
+  _ = take pager
+  expect marks() == [2, 2]
+}
+
+test "the power may fail at any point in a commit, and again in its recovery" {
+  start_with_two_pages()
+  first_cut = each(0..=16)
+  Disk.power_loss_after = first_cut
+  was_done = try_third_commit()
+  if first_cut == 16 { expect not Fs.files.has("q/redo.log") and was_done }  // None was left out.
+  Disk.restart(each(0..5))
+
+  Disk.power_loss_after = each(0..=16)
+  _ = marks() catch _ { [] }
+  Disk.restart(each(0..5))
+  expect_old_or_new(was_done)
+}
+
+test "any write or sync may fail, and then the power during recovery" {
+  start_with_two_pages()
+  Fs.failing_changes = [each(0..=16)]
+  was_done = try_third_commit()
+  Fs.failing_changes = []
+
+  Disk.power_loss_after = each(0..=16)
+  _ = marks() catch _ { [] }
+  Disk.restart(each(0..5))
+  expect_old_or_new(was_done)
+}
+
+// The disk has room for the log of a new page, but not for that page as well.
+fn strand_a_commit_in_the_log() {
+  start_with_two_pages()
+  var pager = open("q")
+  pager.append()
+  pager.modify(2)[0] = 3
+  Fs.free_bytes = page_size + 100
+  pager.commit()
+  expect Fs.files.has("q/redo.log")
+}
+
+test "on a full disk, a change that's only in the log can be read, and is replayed later" {
+  strand_a_commit_in_the_log()
+  expect marks() == [2, 2, 3] and Fs.files.has("q/redo.log")
+  expect grow_and_mark(4) fails Unconfirmed { .. }
+
+  Fs.free_bytes = 1_000_000
+  expect marks() == [2, 2, 3] and not Fs.files.has("q/redo.log")
+}
+
+test "a commit after a failed recovery keeps the change that was in the log" {
+  strand_a_commit_in_the_log()
+  var pager = open("q")
+  pager.modify(0)[0] = 4
+  Fs.free_bytes = 1_000_000
+  pager.commit()
+  Disk.restart(each(0..5))
+  expect marks() == [4, 2, 3]
+}
+
+test "a damaged page or log is reported" {
+  strand_a_commit_in_the_log()
+  path = each("q/pages", "q/redo.log")
+  Fs.files[path][100] ^= 1
+  expect marks() fails Damaged { .. }
+}
+
+test "a page file that's cut short is reported" {
+  if each(true, false) { strand_a_commit_in_the_log() } else { start_with_two_pages() }
+  size = each(0, page_size + 1)
+  Fs.files["q/pages"].truncate(size)
+  expect marks() fails Damaged { .. }
+}
