@@ -1,0 +1,46 @@
+// Where everything is in the page file.
+//
+// Page 0 is the header. The rest is in groups, each with one bucket of the index and then four
+// pages of the heap. So the two grow in step, at the end of the file, and neither has to be moved.
+import ./heap { fanout }
+
+pub const header_page = 0
+const heap_pages_per_group = 4
+pub const pages_per_group = 1 + heap_pages_per_group
+
+// The top of the heap has the first page to itself, so that each set of siblings shares a page.
+const unused_slots = fanout - 1
+
+pub data Place { page: Size, slot: Size }
+
+pub fn place_of(position: Size) -> Place {
+  claim result.slot < fanout
+
+  heap_page = (position + unused_slots) / fanout
+  Place {
+    page: bucket_page(heap_page / heap_pages_per_group) + 1 + heap_page % heap_pages_per_group,
+    slot: (position + unused_slots) % fanout,
+  }
+}
+
+pub fn bucket_page(bucket: Size) -> Size { 1 + bucket * pages_per_group }
+
+pub fn page_count(groups: Size) -> Size { 1 + groups * pages_per_group }
+
+// Returns whether a file with this many groups has a slot for the position.
+pub fn has_room(groups: Size, position: Size) -> Bool {
+  claim result == (place_of(position).page < page_count(groups))
+
+  position + unused_slots < groups * heap_pages_per_group * fanout
+}
+
+// A certificate is never stored on top of another, the index or the header.
+pub proof fn nothing_overlaps(position: Size, other: Size, bucket: Size) {
+  claim if position != other { place_of(position) != place_of(other) }
+  claim place_of(position).page != bucket_page(bucket)
+  claim place_of(position).page != header_page and bucket_page(bucket) != header_page
+}
+
+expect place_of(0) == Place { page: 2, slot: 14 }
+expect place_of(1) == Place { page: 3, slot: 0 } and place_of(15) == Place { page: 3, slot: 14 }
+expect place_of(46) == Place { page: 7, slot: 0 } and bucket_page(1) == 6
