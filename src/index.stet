@@ -1,0 +1,116 @@
+// Finds a certificate's position in the heap from its name, by reading one page.
+//
+// It's a linear hash table: it grows by one bucket at a time, and each new bucket takes its links
+// from just one older bucket. A bucket is a page, with a count and then the links, in no order.
+import siphash
+import ./layout
+import ./page { Damaged, Page }
+import ./pager { Pager }
+
+const links_at = 8
+const link_size = 16
+const max_links = (page.body_size - links_at) / link_size
+
+pub type BucketCount = Size where it >= 1
+
+// The key is random, so that nobody can choose names that crowd into one bucket.
+pub data Index { key: [u8; 16], bucket_count: BucketCount }
+
+// Says that the name at this position of the heap has this hash.
+data Link { hash: u64, position: u64 }
+
+// Returns the positions whose names have the same hash as this one. Only the heap has the names.
+pub fn Index.candidates(self, edit pager: Pager, name: Str) -> List<Size> {
+  hash = @hash(name)
+  links = pager.read(@page_of(hash), contents => links_in(contents))
+  links.filter(link => link.hash == hash).map(link => {
+    Size.of(link.position) else fail Damaged { problem: "the index has an impossible position" }
+  })
+}
+
+pub fn Index.link(self, edit pager: Pager, name: Str, position: Size) {
+  hash = @hash(name)
+  push(edit pager.modify(@page_of(hash)), Link { hash, position: u64(position) })
+}
+
+pub fn Index.unlink(self, edit pager: Pager, name: Str, position: Size) {
+  link = Link { hash: @hash(name), position: u64(position) }
+  edit bucket = pager.modify(@page_of(link.hash))
+  count = link_count(bucket)
+  for at in 0..count {
+    if link_at(bucket, at) == link {
+      set_link(edit bucket, at, link_at(bucket, count - 1))
+      bucket.store_le16(0, u16(count - 1))
+      return
+    }
+  }
+
+  fail Damaged { problem: "the index has lost {name}" }
+}
+
+// Starts to use the next bucket, whose page has to be there, and blank.
+pub fn Index.add_bucket(edit self, edit pager: Pager) {
+  edit source = pager.modify(layout.bucket_page(next_to_split(@bucket_count)))
+  links = links_in(source)
+  source.fill(0)
+  @bucket_count += 1
+  for link in links { push(edit pager.modify(@page_of(link.hash)), link) }
+}
+
+// Counts the links, which reads the whole index.
+pub fn Index.size(self, edit pager: Pager) -> Int {
+  var total = 0
+  for bucket in 0..@bucket_count {
+    total += pager.read(layout.bucket_page(bucket), contents => link_count(contents))
+  }
+
+  total
+}
+
+fn Index.hash(self, name: Str) -> u64 { siphash.siphash(@key, name) }
+
+fn Index.page_of(self, hash: u64) -> Size { layout.bucket_page(bucket_of(hash, @bucket_count)) }
+
+// Each round splits every bucket in turn. This is how many there were when this round began.
+fn round_size(count: BucketCount) -> Int { 1 << (u64(count).bit_width() - 1) }
+
+fn next_to_split(count: BucketCount) -> Size { count - round_size(count) }
+
+fn bucket_of(hash: u64, count: BucketCount) -> Size {
+  round = round_size(count)
+  bucket = Int(hash & u64(2 * round - 1))
+  if bucket < count { bucket } else { bucket - round }
+}
+
+fn link_count(bucket: Page) -> Int {
+  count = Int(bucket.load_le16(0))
+  if count > max_links {
+    fail Damaged { problem: "a bucket of the index is overfull" }
+  }
+
+  count
+}
+
+fn links_in(bucket: Page) -> List<Link> {
+  List.filled_by(link_count(bucket), at => link_at(bucket, at))
+}
+
+fn link_at(bucket: Page, at: Int) -> Link {
+  start = links_at + at * link_size
+  Link { hash: bucket.load_le64(start), position: bucket.load_le64(start + 8) }
+}
+
+fn set_link(edit bucket: Page, at: Int, link: Link) {
+  start = links_at + at * link_size
+  bucket.store_le64(start, link.hash)
+  bucket.store_le64(start + 8, link.position)
+}
+
+fn push(edit bucket: Page, link: Link) {
+  // There's a bucket for every 60 slots of the heap, so one that's waiting to be split expects at
+  // most 120 links. The odds that it gets more than its 255 are under 1 in 10^24.
+  count = link_count(bucket)
+  if count == max_links { panic("random hashes never fill a bucket") }
+  set_link(edit bucket, count, link)
+  bucket.store_le16(0, u16(count + 1))
+}

@@ -1,0 +1,42 @@
+import io
+import system { FakeDisk }
+import ./pager as pagers
+
+with Fs, Disk, FileInfo, FileControl = FakeDisk.new()
+
+fn pager_with(groups: Size) -> Pager {
+  io.make_folders("q")
+  var pager = pagers.open("q")
+  for _ in 0..layout.page_count(groups) { pager.append() }
+  pager
+}
+
+test "every name is still found after each split, until it's unlinked" {
+  var pager = pager_with(10), index = Index { key: [7; 16], bucket_count: 1 }
+  for number in 0..600 {
+    if number == index.bucket_count * 60 {
+      index.add_bucket(edit pager)
+      for earlier in 0..number {
+        expect index.candidates(edit pager, "c{earlier}") == [earlier]
+      }
+    }
+
+    index.link(edit pager, "c{number}", number)
+  }
+
+  for number in 0..600 by 2 { index.unlink(edit pager, "c{number}", number) }
+  for number in 0..600 {
+    expect index.candidates(edit pager, "c{number}") == if number % 2 == 0 { [] } else { [number] }
+  }
+
+  expect index.size(edit pager) == 300
+}
+
+test "links with the same hash are told apart by their positions" {
+  var pager = pager_with(1)
+  index = Index { key: [7; 16], bucket_count: 1 }
+  for position in [4, 5, 6] { index.link(edit pager, "a", position) }
+  index.unlink(edit pager, "a", 5)
+  expect index.candidates(edit pager, "a") == [4, 6]
+  expect index.unlink(edit pager, "a", 5) fails Damaged { .. }
+}
