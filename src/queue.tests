@@ -1,0 +1,111 @@
+import random
+import system { FakeDisk }
+
+with Fs, Disk, FileInfo, FileControl = FakeDisk.new()
+
+// The model is written from the spec: each name has a deadline, in seconds, and a retry count.
+type Model { entries: Map<Text, (Int, Int)> = Map() }
+
+fn Model.in_order(self) -> List<Certificate> {
+  @entries
+    .map((name, entry) => (entry.0, copy name, entry.1))
+    .sorted()
+    .map(row => Certificate { name: row.1, deadline: Moment.from_seconds(row.0), retries: row.2 })
+}
+
+type Action = add | remove | retry
+
+// Takes one step in both, and expects them to agree on whether it's refused.
+fn step(edit queue: Queue, edit model: Model, action: Action, name: Name, second: Int) {
+  deadline = Moment.from_seconds(second)
+  match (action, model.entries.get(name)) {
+    (:add, none) => {
+      _ = queue.add(name, deadline)
+      model.entries[name] = (second, 0)
+    }
+    (:remove, some(_)) => {
+      _ = queue.remove(name)
+      _ = model.entries.swap_remove(name)
+    }
+    (:retry, some(entry)) => {
+      _ = queue.retry(name, deadline)
+      model.entries[name] = (second, entry.1 + 1)
+    }
+    (:add, some(_)) => { expect queue.add(name, deadline) fails :already_queued(_) }
+    (:remove, none) => { expect queue.remove(name) fails :not_queued(_) }
+    (:retry, none) => { expect queue.retry(name, deadline) fails :not_queued(_) }
+  }
+}
+
+fn expect_same(model: Model) {
+  view("q", queue => {
+    expected = model.in_order()
+    for certificate in expected { expect queue.get(certificate.name) == certificate }
+
+    // Empty the queue from the top. A view doesn't save that.
+    for certificate in expected {
+      expect queue.next() == certificate
+      _ = queue.remove(certificate.name)
+    }
+
+    expect queue.next() is none
+  })
+}
+
+type Few = Int where -2 <= it <= 2
+
+test "a small queue agrees with the model after every change" (steps: List<(Action, Few, Few)>) {
+  create("q")
+  var model = Model {}
+  for (action, number, second) in steps {
+    change("q", queue => step(edit queue, edit model, action, "c{number}", second))
+    expect_same(model)
+  }
+}
+
+test "a queue agrees with the model as it grows to four levels, shrinks and grows again" {
+  create("q")
+  var model = Model {}, rng = random.new(each(1, 2))
+  for favored in [Action.add, :retry, :remove, :add] {
+    change(
+      "q",
+      queue => for _ in 0..1500 {
+        action = if rng.below(3) > 0 { favored } else { Action.all[rng.below(3)] }
+        step(edit queue, edit model, action, "c{rng.below(600)}", rng.below(100))
+      },
+    )
+
+    expect_same(model)
+  }
+}
+
+test "a change that fails halfway saves nothing" {
+  create("q")
+  expect change("q", queue => {
+    _ = queue.add("a", Moment.epoch())
+    queue.remove("b")
+  }) fails :not_queued(_)
+
+  expect_same(Model {})
+}
+
+test "a queue has to be made, and only once" {
+  expect view("q", queue => queue.next()) fails :no_queue
+  io.make_folders("q")
+  expect view("q", queue => queue.next()) fails :no_queue
+  create("q")
+  expect create("q") fails :queue_exists
+}
+
+test "a change to one of 3,000 certificates reads only a few of the 256 pages" {
+  create("q")
+  change(
+    "q",
+    queue => for number in 0..3000 { _ = queue.add("c{number}", Moment.from_seconds(number)) },
+  )
+
+  expect Fs.files["q/pages"].size == 256 * page.page_size
+  reads = Disk.read_at.calls.size
+  _ = change("q", queue => queue.retry("c0", Moment.from_seconds(5000)))
+  expect 0 < Disk.read_at.calls.size - reads <= 9  // the header, and two for each level
+}
