@@ -49,6 +49,22 @@ pub fn top<E>(size: Size, read: fn(Size) -> Certificate fails E) -> Certificate?
   if size == 0 { none } else { fetch(0, read) }
 }
 
+// Returns the certificates that are due by a time, in order. It reads only those and their
+// children.
+pub fn due<E>(size: Size, by: Moment, read: fn(Size) -> Certificate fails E) -> List<Certificate> {
+  var found = List<Certificate>(), waiting: List<Size> = if size > 0 { [0] } else { [] }
+  while waiting.pop() is some(position) {
+    certificate = fetch(position, read)
+    if certificate.deadline > by { continue }
+    found.push(certificate)
+    first = position * fanout + 1
+    for child in first..min(first + fanout, size) { waiting.push(child) }
+  }
+
+  found.sort_with((a, b) => a.comes_before(b))
+  found
+}
+
 pub fn parent(position: Size) -> Size {
   require position > 0
 

@@ -20,6 +20,8 @@ type Command =
   | retry(name: Name, time: Text)  // reschedule after a failed attempt, and raise the retry count
   | show(name: Name)               // print one certificate
   | next                           // print the certificate that's due soonest
+  | due(time: Text?)               // print those that are due by TIME, or by now, soonest first
+  | list                           // print them all, soonest first
 
 data BadInput { problem: Text }
 
@@ -47,6 +49,11 @@ fn run(folder: Path, command: Command) -> List<Certificate> {
     }
     :show(name) => [queue.view(folder, renewals => renewals.get(name))]
     :next => if queue.view(folder, renewals => renewals.next()) is some(next) { [next] } else { [] }
+    :due(time) => {
+      by = if time is some(text) { read_time(text) } else { Clock.now() }
+      queue.view(folder, renewals => renewals.due(by))
+    }
+    :list => queue.view(folder, renewals => renewals.list())
   }
 }
 

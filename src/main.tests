@@ -38,6 +38,22 @@ test "a day's work" with scenarios {
   })
 }
 
+test "a certificate is due from the moment of its deadline" with scenarios {
+  with_queue(() => {
+    (a, b) = ("a 2027-01-01T00:00:00Z 0\n", "b 2027-02-01T00:00:00Z 0\n")
+    expect output_of("due 2026-12-31") == ""
+    expect output_of("due 2027-01-31T23:59:59.999999Z") == a
+    expect output_of("due 2027-02-01") == a + b
+    expect output_of("list") == a + b + "c 2027-03-01T00:00:00Z 0\n"
+
+    for name in ["a", "b", "c"] { _ = output_of("remove {name}") }
+    later = output_of("add later +1h")
+    expect output_of("due") == "" and output_of("due +2h") == later
+    scenarios.move_clock(1h)
+    expect output_of("due") == later
+  })
+}
+
 test "a request that's refused changes nothing" with scenarios {
   with_queue(() => {
     before = scenarios.read_file_bytes("q/pages")

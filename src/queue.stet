@@ -76,6 +76,18 @@ pub fn Queue.next(edit self) -> Certificate? {
   heap.top(@header.size, at => slots.get(edit @pager, at))
 }
 
+// Returns the certificates whose deadlines are at or before a time, soonest first.
+pub fn Queue.due(edit self, by: Moment) -> List<Certificate> {
+  heap.due(@header.size, by, at => slots.get(edit @pager, at))
+}
+
+pub fn Queue.list(edit self) -> List<Certificate> {
+  var all = List<Certificate>()
+  for position in 0..@header.size { all.push(slots.get(edit @pager, position)) }
+  all.sort_with((a, b) => a.comes_before(b))
+  all
+}
+
 pub fn Queue.get(edit self, name: Name) -> Certificate { @locate(name).1 }
 
 pub fn Queue.add(edit self, name: Name, deadline: Moment) -> Certificate {

@@ -40,6 +40,12 @@ fn step(edit queue: Queue, edit model: Model, action: Action, name: Name, second
 fn expect_same(model: Model) {
   view("q", queue => {
     expected = model.in_order()
+    expect queue.list() == expected
+    for second in [-3, -1, 0, 1, 50, 100] {
+      expect queue.due(Moment.from_seconds(second))
+        == expected.filter(certificate => certificate.deadline.seconds() <= second)
+    }
+
     for certificate in expected { expect queue.get(certificate.name) == certificate }
 
     // Empty the queue from the top. A view doesn't save that.
