@@ -53,3 +53,10 @@ pub fn parse_time(text: Str, now: Moment) -> Moment? {
 
   if time.Date.parse(text) is some(date) { date.start_of_day() } else { time.parse(text) }
 }
+
+// Reads a line with a name and then a time.
+pub fn parse_entry(line: [u8], now: Moment) -> (Name, Moment)? {
+  text = try line.utf8()
+  [name, deadline] = text.words().list() else return none
+  (try Name.of(name), try parse_time(deadline, now))
+}

@@ -23,3 +23,8 @@ test "a name is one word that fits its slot" {
   expect Name.of("x".repeat(256)) is none
   expect Name.of(each("", "a b", "a\tb", "a\n", "a\u{1b}[2J", "a\u{a0}b")) is none
 }
+
+test "no line of an import can cause a panic" (line: List<u8>, wait: Text) {
+  _ = parse_entry(line, now)
+  _ = parse_entry("a +{wait}", now)
+}

@@ -14,14 +14,17 @@ data Options { folder: cli.File, command: Command }
 Options is cli.Cli { folder as "QUEUE", command as "COMMAND" }
 
 type Command =
-  | init                           // make an empty queue
-  | add(name: Name, time: Text)    // queue a certificate
-  | remove(name: Name)             // take a certificate off the queue
+  | init  // make an empty queue
+  | add(name: Name, time: Text)  // queue a certificate
+  | import_lines  // queue each line of standard input, as NAME TIME, or none if one is refused
+  | remove(name: Name)  // take a certificate off the queue
   | retry(name: Name, time: Text)  // reschedule after a failed attempt, and raise the retry count
-  | show(name: Name)               // print one certificate
-  | next                           // print the certificate that's due soonest
-  | due(time: Text?)               // print those that are due by TIME, or by now, soonest first
-  | list                           // print them all, soonest first
+  | show(name: Name)  // print one certificate
+  | next  // print the certificate that's due soonest
+  | due(time: Text?)  // print those that are due by TIME, or by now, soonest first
+  | list  // print them all, soonest first
+
+Command is cli.Cli { import_lines as "import" }
 
 data BadInput { problem: Text }
 
@@ -29,6 +32,21 @@ fn read_time(text: Str) -> Moment {
   certificate.parse_time(text, Clock.now()) else fail BadInput {
     problem: "\"{text}\" isn't a time such as 2027-03-01, 2027-03-01T09:30:00Z or +6h",
   }
+}
+
+// Reads all of standard input before the queue is opened, so that a slow pipe holds nobody up.
+fn read_entries() -> List<(Name, Moment)> {
+  now = Clock.now()  // Equal waits give equal deadlines.
+  var entries = List<(Name, Moment)>(), line_number = 0
+  io.each_stdin_line(line => {
+    line_number += 1
+    if line.trim().is_empty() { return }
+    entry = certificate.parse_entry(line, now)
+      else fail BadInput { problem: "line {line_number} isn't a valid name and time" }
+    entries.push(entry)
+  })
+
+  entries
 }
 
 // Returns the certificates to print. By then any change is saved, and other runs can go ahead.
@@ -41,6 +59,14 @@ fn run(folder: Path, command: Command) -> List<Certificate> {
     :add(name, time) => {
       deadline = read_time(time)
       [queue.change(folder, renewals => renewals.add(name, deadline))]
+    }
+    :import_lines => {
+      entries = read_entries()
+      queue.change(
+        folder,
+        renewals => for (name, deadline) in entries { _ = renewals.add(name, deadline) },
+      )
+      []
     }
     :remove(name) => [queue.change(folder, renewals => renewals.remove(name))]
     :retry(name, time) => {

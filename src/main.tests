@@ -54,6 +54,22 @@ test "a certificate is due from the moment of its deadline" with scenarios {
   })
 }
 
+test "an import queues every line or none" with scenarios {
+  with_queue(() => {
+    before = output_of("list")
+    for bad in ["e", "e soon", "e +1h 3", "{"e".repeat(256)} +1h"] {
+      expect_error("q import", 2, "line 3 isn't a valid name and time", "d +1h\n\n{bad}\n")
+    }
+
+    expect_error("q import", 1, "a is already queued", "d +1h\na +1h\n")
+    expect_error("q import", 1, "d is already queued", "d +1h\nd +2h\n")
+    expect output_of("import", "") == "" and output_of("list") == before
+
+    expect output_of("import", "e 2026-02-01\r\n\n  d\t2026-01-01") == ""
+    expect output_of("list") == "d 2026-01-01T00:00:00Z 0\ne 2026-02-01T00:00:00Z 0\n" + before
+  })
+}
+
 test "a request that's refused changes nothing" with scenarios {
   with_queue(() => {
     before = scenarios.read_file_bytes("q/pages")
