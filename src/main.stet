@@ -23,6 +23,7 @@ type Command =
   | next  // print the certificate that's due soonest
   | due(time: Text?)  // print those that are due by TIME, or by now, soonest first
   | list  // print them all, soonest first
+  | check  // read every page, and report any damage
 
 Command is cli.Cli { import_lines as "import" }
 
@@ -80,6 +81,10 @@ fn run(folder: Path, command: Command) -> List<Certificate> {
       queue.view(folder, renewals => renewals.due(by))
     }
     :list => queue.view(folder, renewals => renewals.list())
+    :check => {
+      queue.view(folder, renewals => renewals.check())
+      []
+    }
   }
 }
 

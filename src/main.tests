@@ -95,10 +95,13 @@ test "a request that's refused changes nothing" with scenarios {
 
 test "damage is reported" with scenarios {
   with_queue(() => {
+    expect output_of("check") == ""
     var pages = scenarios.read_file_bytes("q/pages") else panic("init makes this file")
     pages[2 * 4096 + 9] ^= 1
     scenarios.write_file("q/pages", pages)
-    expect_error("q next", 4, "the queue is damaged: page 2 fails its checksum")
+    for command in ["next", "check", "retry a +1h"] {
+      expect_error("q {command}", 4, "the queue is damaged: page 2 fails its checksum")
+    }
 
     scenarios.write_file("q/pages", pages[..5 * 4096])
     expect_error(

@@ -116,6 +116,29 @@ pub fn Queue.retry(edit self, name: Name, deadline: Moment) -> Certificate {
   retried
 }
 
+// Reads every page, and fails unless the heap is in order and the index agrees with it.
+pub fn Queue.check(edit self) {
+  for number in 0..@pager.page_count {
+    @pager.read(number, _ => {})
+  }
+
+  for position in 0..@header.size {
+    certificate = slots.get(edit @pager, position)
+    if position > 0 and certificate.comes_before(slots.get(edit @pager, heap.parent(position))) {
+      fail Damaged { problem: "{certificate.name} is out of order" }
+    }
+
+    // A name that's queued twice is found at only one of its positions.
+    if @find(certificate.name)?.0 != position {
+      fail Damaged { problem: "the index doesn't lead to {certificate.name}" }
+    }
+  }
+
+  if @header.index.size(edit @pager) != @header.size {
+    fail Damaged { problem: "the index has more links than the heap has certificates" }
+  }
+}
+
 fn Queue.locate(edit self, name: Name) -> (Size, Certificate) {
   @find(name) else fail Refusal.not_queued(name)
 }

@@ -39,6 +39,7 @@ fn step(edit queue: Queue, edit model: Model, action: Action, name: Name, second
 
 fn expect_same(model: Model) {
   view("q", queue => {
+    queue.check()
     expected = model.in_order()
     expect queue.list() == expected
     for second in [-3, -1, 0, 1, 50, 100] {
@@ -114,4 +115,37 @@ test "a change to one of 3,000 certificates reads only a few of the 256 pages" {
   reads = Disk.read_at.calls.size
   _ = change("q", queue => queue.retry("c0", Moment.from_seconds(5000)))
   expect 0 < Disk.read_at.calls.size - reads <= 9  // the header, and two for each level
+}
+
+table Flaw     | problem: Str {
+  out_of_order | "b is out of order"
+  queued_twice | "the index doesn't lead to a"
+  lost_link    | "the index doesn't lead to b"
+  extra_link   | "the index has more links than the heap has certificates"
+}
+
+test "a check finds flaws that checksums can't" {
+  create("q")
+  flaw = each(Flaw.all)
+  change("q", queue => {
+    a = queue.add("a", Moment.from_seconds(1))
+    b = queue.add("b", Moment.from_seconds(2))
+    match flaw {
+      :out_of_order => slots.put(edit queue.pager, 1, Certificate { ..b, deadline: Moment.epoch() })
+      :queued_twice => queue.push(a)
+      :lost_link => queue.header.index.unlink(edit queue.pager, "b", 1)
+      :extra_link => queue.header.index.link(edit queue.pager, "c", 2)
+    }
+  })
+
+  var reopened = open("q")
+  expect reopened.check() fails Damaged { problem } and problem == flaw.problem
+}
+
+test "a check finds a changed byte anywhere in the file" (position: u16) {
+  create("q")
+  _ = change("q", queue => queue.add("a", Moment.epoch()))
+  at = Int(position) % Fs.files["q/pages"].size
+  Fs.files["q/pages"][at] ^= 1
+  expect view("q", queue => queue.check()) fails Damaged { .. }
 }
