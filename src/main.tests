@@ -1,5 +1,6 @@
 // These tests run the real main on a simulated machine.
-import server/scenarios { CommandResult, run_command }
+import tasks
+import server/scenarios { CommandResult, check_all_or_nothing, check_concurrent, run_command }
 
 // Runs a command that has to succeed, and returns what it prints.
 fn output_of(arguments: Str, input: Str = "") -> Text {
@@ -126,5 +127,75 @@ test "a reader that goes away ends the tool with 141" with scenarios {
     process = scenarios.start_command("q next")
     process.close_output()
     expect process.wait_for_exit(1m) == 141
+  })
+}
+
+// The queue has three levels, and no free slot, so an add has to grow the file and split a bucket.
+fn with_full_queue(scene: fn()) {
+  scenarios.run(main, autostart: false, () => {
+    _ = output_of("init")
+    _ = output_of(
+      "import",
+      List.filled_by(46, number => "c{number} {2100 + number}-01-01\n").join(""),
+    )
+    scene()
+  })
+}
+
+table Change   | arguments: Str | input: Str = "" {
+  retry_later  | "q retry c0 2200-01-01"
+  retry_sooner | "q retry c45 2000-01-01"
+  add          | "q add new 2000-01-01"
+  remove       | "q remove c0"
+  import_two   | "q import"     | "x 2000-01-01\ny 2200-01-01\n"
+}
+
+// This tries a kill, a power cut and a failing disk at each file operation, and in the recovery.
+test "whatever fails, a change is made whole or not at all" with scenarios {
+  change = each(Change.all)
+  with_full_queue(() => {
+    check_all_or_nothing(change.arguments, input: change.input, reads: ["q list", "q check"])
+  })
+}
+
+test "an interrupted retry leaves the old pair or the new, and what was shown lasts"
+    with scenarios {
+  with_queue(() => {
+    others = "b 2027-02-01T00:00:00Z 0\nc 2027-03-01T00:00:00Z 0\n"
+    (before, after) = ("a 2027-01-01T00:00:00Z 0\n" + others, others + "a 2027-04-01T00:00:00Z 1\n")
+    retry = simulate(() => run_command("q retry a 2027-04-01"))
+    shown = output_of("list")
+    expect shown == after or (shown == before and retry.exit_code != 0 and retry.stdout == "")
+
+    scenarios.power_loss()
+    expect output_of("list") == shown and output_of("check") == ""
+  })
+}
+
+test "whatever fails, init makes an empty queue or none" with scenarios {
+  scenarios.run(main, autostart: false, () => check_all_or_nothing("q init", reads: [
+    "q list", "q check",
+  ]))
+}
+
+table Concurrent | arguments: Str {
+  retry          | "q retry a 2027-04-01"
+  add            | "q add d 2026-01-01"
+  remove         | "q remove a"
+  list           | "q list"
+}
+
+test "two commands at once act as if one ran after the other" with scenarios {
+  (first, second) = (each(Concurrent.all), each(Concurrent.all))
+  with_queue(() => check_concurrent(first.arguments, second.arguments, reads: [
+    "q list", "q check",
+  ]))
+}
+
+test "retries at the same time are all counted" with scenarios {
+  with_queue(() => {
+    lines = simulate(only: [], () => tasks.map_index(3, _ => output_of("retry a 2027-04-01")))
+    expect lines.sorted() == List.filled_by(3, n => "a 2027-04-01T00:00:00Z {n + 1}\n")
+    expect output_of("show a") == "a 2027-04-01T00:00:00Z 3\n"
   })
 }
