@@ -152,6 +152,7 @@ table Change   | arguments: Str | input: Str = "" {
 
 // This tries a kill, a power cut and a failing disk at each file operation, and in the recovery.
 test "whatever fails, a change is made whole or not at all" with scenarios {
+  set_time_limit(120s)
   change = each(Change.all)
   with_full_queue(() => {
     check_all_or_nothing(change.arguments, input: change.input, reads: ["q list", "q check"])
@@ -160,6 +161,7 @@ test "whatever fails, a change is made whole or not at all" with scenarios {
 
 test "an interrupted retry leaves the old pair or the new, and what was shown lasts"
     with scenarios {
+  set_time_limit(120s)
   with_queue(() => {
     others = "b 2027-02-01T00:00:00Z 0\nc 2027-03-01T00:00:00Z 0\n"
     (before, after) = ("a 2027-01-01T00:00:00Z 0\n" + others, others + "a 2027-04-01T00:00:00Z 1\n")

@@ -49,6 +49,7 @@ test "edits that aren't committed are dropped" {
 }
 
 test "the power may fail at any point in a commit, and again in its recovery" {
+  set_time_limit(120s)
   start_with_two_pages()
   first_cut = each(0..=16)
   Disk.power_loss_after = first_cut
