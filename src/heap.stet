@@ -1,7 +1,8 @@
 // The priority heap, apart from where it's stored. Its positions count from 0, which is the top.
 //
 // Each function reads the few positions that it needs through `read`. One that changes the heap
-// writes nothing itself, and returns the moves for its caller to make.
+// writes nothing itself, and returns the moves for its caller to make. The claims are about any
+// heap that agrees with what was read.
 import ./certificate { Certificate }
 
 // The number of children that a position has. One page holds them all, so each level of the heap
@@ -11,12 +12,49 @@ pub const fanout = 15
 // Says to store a certificate at a position, in place of what's there.
 pub data Move { position: Size, certificate: Certificate }
 
+// No certificate comes before its parent.
+pub spec fn is_ordered(heap: [Certificate]) -> Bool {
+  every child in 1..heap.size { not heap[child].comes_before(heap[(child - 1) / fanout]) }
+}
+
+// Every read so far gave what this heap has at that position.
+spec fn was_read(heap: [Certificate]) -> Bool {
+  every fetch(position, _) returned found { position >= heap.size or heap[position] == found }
+}
+
+pub spec fn after_moves(heap: [Certificate], moves: [Move]) -> [Certificate] {
+  claim result.size == heap.size
+
+  move = moves.last() else return heap
+  earlier = after_moves(heap, moves[..moves.size - 1])
+  if move.position < heap.size {
+    earlier.with_item_at(move.position, move.certificate)
+  } else {
+    earlier
+  }
+}
+
+// The moves leave the heap in order, with exactly the certificates that are wanted.
+pub spec fn arranges(moves: [Move], heap: [Certificate], wanted: [Certificate]) -> Bool {
+  (every move in moves { move.position < heap.size })
+    and is_ordered(after_moves(heap, moves))
+    and is_permutation(after_moves(heap, moves), wanted)
+}
+
 // Returns the moves that add a certificate to a heap of `size`, which then has one more position.
 pub fn insert<E>(
   size: Size,
   added: Certificate,
   read: fn(Size) -> Certificate fails E,
 ) -> List<Move> {
+  claim every grown: List<Certificate> {
+    if succeeds and grown.size == size + 1 and was_read(grown) and is_ordered(grown[..size]) {
+      arranges(result, grown, grown[..size] + [added])
+    }
+  } by {
+    prove if grown.size == size + 1 { grown.with_item_at(size, added) == grown[..size] + [added] }
+  }
+
   rise(size, added, read)
 }
 
@@ -28,6 +66,11 @@ pub fn update<E>(
   read: fn(Size) -> Certificate fails E,
 ) -> List<Move> {
   require position < size
+  claim every heap: List<Certificate> {
+    if succeeds and heap.size == size and was_read(heap) and is_ordered(heap) {
+      arranges(result, heap, heap.with_item_at(position, changed))
+    }
+  }
 
   if position > 0 and changed.comes_before(fetch(parent(position), read)) {
     rise(position, changed, read)
@@ -39,6 +82,11 @@ pub fn update<E>(
 // Returns the moves that remove the certificate at a position. The heap loses its last position.
 pub fn remove<E>(size: Size, position: Size, read: fn(Size) -> Certificate fails E) -> List<Move> {
   require position < size
+  claim every heap: List<Certificate> {
+    if succeeds and heap.size == size and was_read(heap) and is_ordered(heap) {
+      arranges(result, heap[..size - 1], heap.without(position))
+    }
+  }
 
   last = size - 1
   if position == last { [] } else { update(last, position, fetch(last, read), read) }
@@ -46,6 +94,19 @@ pub fn remove<E>(size: Size, position: Size, read: fn(Size) -> Certificate fails
 
 // Returns the certificate that comes before all the others.
 pub fn top<E>(size: Size, read: fn(Size) -> Certificate fails E) -> Certificate? {
+  claim if succeeds { (result is none) == (size == 0) }
+  claim every heap: List<Certificate> {
+    if succeeds
+        and result is some(first)
+        and heap.size == size
+        and was_read(heap)
+        and is_ordered(heap) {
+      heap.has(first) and every other in heap { not other.comes_before(first) }
+    }
+  } by {
+    top_is_first(heap)
+  }
+
   if size == 0 { none } else { fetch(0, read) }
 }
 
@@ -77,8 +138,34 @@ fn rise<E>(
   certificate: Certificate,
   read: fn(Size) -> Certificate fails E,
 ) -> List<Move> {
+  claim every fetch(position, _) returned _ { position < start }
+  claim every heap: List<Certificate> {
+    if succeeds
+        and was_read(heap)
+        and is_ordered_around(heap, start)
+        and fits_above_children(heap, start, certificate) {
+      arranges(result, heap, heap.with_item_at(start, certificate))
+    }
+  }
+
   var moves = List<Move>(), hole = start
   while hole > 0 {
+    invariant hole <= start and every move in moves { move.position <= start }
+    invariant every fetch(position, _) returned _ { position < start }
+    invariant every heap: List<Certificate> {
+      if was_read(heap)
+          and is_ordered_around(heap, start)
+          and fits_above_children(heap, start, certificate) {
+        is_ordered_around(after_moves(heap, moves), hole)
+          and fits_above_children(after_moves(heap, moves), hole, certificate)
+          and is_permutation(
+            after_moves(heap, moves).with_item_at(hole, certificate),
+            heap.with_item_at(start, certificate),
+          )
+          and every at in 0..hole { after_moves(heap, moves)[at] == heap[at] }
+      }
+    }
+
     above = fetch(parent(hole), read)
     if not certificate.comes_before(above) { break }
     moves.push(Move { position: hole, certificate: above })
@@ -96,8 +183,34 @@ fn sink<E>(
   certificate: Certificate,
   read: fn(Size) -> Certificate fails E,
 ) -> List<Move> {
+  claim every heap: List<Certificate> {
+    if succeeds
+        and heap.size == size
+        and was_read(heap)
+        and is_ordered_around(heap, start)
+        and fits_below_parent(heap, start, certificate) {
+      arranges(result, heap, heap.with_item_at(start, certificate))
+    }
+  }
+
   var moves = List<Move>(), hole = start
   while hole * fanout + 1 < size {
+    invariant every move in moves { move.position < size }
+    invariant every heap: List<Certificate> {
+      if heap.size == size
+          and was_read(heap)
+          and is_ordered_around(heap, start)
+          and fits_below_parent(heap, start, certificate) {
+        is_ordered_around(after_moves(heap, moves), hole)
+          and fits_below_parent(after_moves(heap, moves), hole, certificate)
+          and is_permutation(
+            after_moves(heap, moves).with_item_at(hole, certificate),
+            heap.with_item_at(start, certificate),
+          )
+          and every at in hole + 1..size { after_moves(heap, moves)[at] == heap[at] }
+      }
+    }
+
     (child, below) = soonest_child(size, hole, read)
     if not below.comes_before(certificate) { break }
     moves.push(Move { position: hole, certificate: below })
@@ -114,10 +227,24 @@ fn soonest_child<E>(
   read: fn(Size) -> Certificate fails E,
 ) -> (Size, Certificate) {
   require position * fanout + 1 < size
+  claim if succeeds { 0 < result.0 < size and (result.0 - 1) / fanout == position }
+  claim every heap: List<Certificate> {
+    if succeeds and heap.size == size and was_read(heap) {
+      heap[result.0] == result.1 and fits_above_children(heap, position, result.1)
+    }
+  }
 
   first = position * fanout + 1
   var best: Size = first, soonest = fetch(first, read)
   for child in first + 1..min(first + fanout, size) {
+    invariant first <= best < child and best < min(first + fanout, size)
+    invariant every heap: List<Certificate> {
+      if heap.size == size and was_read(heap) {
+        heap[best] == soonest
+          and every at in first..min(child, size) { not heap[at].comes_before(soonest) }
+      }
+    }
+
     certificate = fetch(child, read)
     if certificate.comes_before(soonest) { (best, soonest) = (child, certificate) }
   }
@@ -127,3 +254,40 @@ fn soonest_child<E>(
 
 // Every read goes through here, so that claims can refer to it.
 fn fetch<E>(position: Size, read: fn(Size) -> Certificate fails E) -> Certificate { read(position) }
+
+// The heap is in order if we ignore what's in the hole, and treat its children as its parent's.
+spec fn is_ordered_around(heap: [Certificate], hole: Int) -> Bool {
+  0 <= hole < heap.size and every child in 1..heap.size {
+    if (child - 1) / fanout == hole {
+      hole == 0 or not heap[child].comes_before(heap[(hole - 1) / fanout])
+    } else {
+      child == hole or not heap[child].comes_before(heap[(child - 1) / fanout])
+    }
+  }
+}
+
+spec fn fits_above_children(heap: [Certificate], hole: Int, certificate: Certificate) -> Bool {
+  every child in 1..heap.size {
+    (child - 1) / fanout != hole or not heap[child].comes_before(certificate)
+  }
+}
+
+spec fn fits_below_parent(heap: [Certificate], hole: Int, certificate: Certificate) -> Bool {
+  0 <= hole < heap.size and (hole == 0 or not certificate.comes_before(heap[(hole - 1) / fanout]))
+}
+
+proof fn top_is_first(heap: [Certificate]) {
+  claim every position in 0..heap.size {
+    if is_ordered(heap) { not heap[position].comes_before(heap[0]) }
+  } by {
+    below_top(heap, position)
+  }
+}
+
+proof fn below_top(heap: [Certificate], position: Int) {
+  claim if is_ordered(heap) and 0 <= position < heap.size {
+    not heap[position].comes_before(heap[0])
+  }
+
+  if position > 0 { below_top(heap, (position - 1) / fanout) }
+}
