@@ -114,3 +114,21 @@ fn push(edit bucket: Page, link: Link) {
   set_link(edit bucket, count, link)
   bucket.store_le16(0, u16(count + 1))
 }
+
+// Every name has a bucket, and a new bucket takes names only from the one that's split.
+pub proof fn splits_lose_nothing(hash: u64, count: BucketCount, grown: BucketCount) {
+  require grown == count + 1
+  claim bucket_of(hash, count) < count
+  claim bucket_of(hash, grown) == bucket_of(hash, count)
+    or (bucket_of(hash, count) == next_to_split(count) and bucket_of(hash, grown) == count)
+
+  spec round = round_size(count)
+  prove round <= count < 2 * round
+  prove round_size(grown) == if grown == 2 * round { 2 * round } else { round } by {
+    cases u64(count).bit_width()
+  }
+
+  spec low = Int(hash & u64(2 * round - 1))
+  spec wider = Int(hash & u64(4 * round - 1))
+  prove low < 2 * round and (wider == low or wider == low + 2 * round) by bits
+}

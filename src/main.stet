@@ -7,6 +7,9 @@ import ./page { Damaged }
 import ./pager { Unconfirmed }
 import ./queue { Refusal }
 
+// There's no way round the redo log.
+claim never uses files except [files.read, io.make_folders, io.lock, pager.write_through]
+
 // Keeps certificate renewal deadlines in the folder QUEUE, and prints each certificate as
 // NAME DEADLINE RETRIES. A time is 2027-03-01, 2027-03-01T09:30:00Z, or a wait such as +6h.
 data Options { folder: cli.File, command: Command }

@@ -111,7 +111,9 @@ fn Pager.load(self, number: Size) -> Page {
 
 // Saves every change, and ends the turn. Once this returns, no crash can lose them.
 pub fn Pager.commit(take self) {
-  if @pending.pages.is_empty() { return }
+  require @page_count > 0  // An empty page file would look as if it had been cut short.
+  claim if succeeds { io.save returned _ }
+
   for number, edit changed in @pending.pages { page.seal(edit changed, number) }
 
   // Once the log has it, the change is done, even if the page file has to catch up later.
@@ -119,6 +121,21 @@ pub fn Pager.commit(take self) {
 }
 
 fn write_through(folder: Path, record: redo.Record) {
+  // No page is touched until the log is durable, and the log stays until the pages are.
+  claim before io.save(_, _, durable) { durable }
+  claim before io.open_to_write(_, _, _) { io.save returned _ }
+  claim before io.File.resize(_, _) { io.save returned _ }
+  claim before io.File.write_at(_, _, _) { io.save returned _ and io.File.sync never called }
+  claim before io.remove(_, _) { io.File.sync returned _ and io.File.write_at never failed }
+  claim never uses files except [
+    io.save,
+    io.open_to_write,
+    io.File.resize,
+    io.File.write_at,
+    io.File.sync,
+    io.remove,
+  ]
+
   io.save(log_path(folder), redo.encode(record)) catch cause { fail Unconfirmed { cause } }
 
   // Pages that an earlier try added are cut off first. If that try's sync failed, writing over

@@ -40,6 +40,8 @@ pub fn view<T: Owned, E>(folder: Path, look: fn(edit Queue) -> T fails E) -> T {
 
 // Saves all the edits that `work` makes, or none of them if it fails.
 pub fn change<T: Owned, E>(folder: Path, work: fn(edit Queue) -> T fails E) -> T {
+  claim if succeeds { Pager.commit returned _ }
+
   var queue = open(folder)
   outcome = work(edit queue)
   save(queue)

@@ -52,3 +52,7 @@ fn decode(slot: [u8]) -> Certificate? {
     retries: try Size.of(slot.load_le64(retries_at)),
   }
 }
+
+pub proof fn reads_back(certificate: Certificate) {
+  claim decode(encode(certificate)) == certificate
+}
