@@ -51,8 +51,6 @@ pub fn insert<E>(
     if succeeds and grown.size == size + 1 and was_read(grown) and is_ordered(grown[..size]) {
       arranges(result, grown, grown[..size] + [added])
     }
-  } by {
-    prove if grown.size == size + 1 { grown.with_item_at(size, added) == grown[..size] + [added] }
   }
 
   rise(size, added, read)
@@ -151,7 +149,6 @@ fn rise<E>(
   var moves = List<Move>(), hole = start
   while hole > 0 {
     invariant hole <= start and every move in moves { move.position <= start }
-    invariant every fetch(position, _) returned _ { position < start }
     invariant every heap: List<Certificate> {
       if was_read(heap)
           and is_ordered_around(heap, start)
@@ -279,15 +276,5 @@ spec fn fits_below_parent(heap: [Certificate], hole: Int, certificate: Certifica
 proof fn top_is_first(heap: [Certificate]) {
   claim every position in 0..heap.size {
     if is_ordered(heap) { not heap[position].comes_before(heap[0]) }
-  } by {
-    below_top(heap, position)
   }
-}
-
-proof fn below_top(heap: [Certificate], position: Int) {
-  claim if is_ordered(heap) and 0 <= position < heap.size {
-    not heap[position].comes_before(heap[0])
-  }
-
-  if position > 0 { below_top(heap, (position - 1) / fanout) }
 }

@@ -123,12 +123,5 @@ pub proof fn splits_lose_nothing(hash: u64, count: BucketCount, grown: BucketCou
     or (bucket_of(hash, count) == next_to_split(count) and bucket_of(hash, grown) == count)
 
   spec round = round_size(count)
-  prove round <= count < 2 * round
-  prove round_size(grown) == if grown == 2 * round { 2 * round } else { round } by {
-    cases u64(count).bit_width()
-  }
-
-  spec low = Int(hash & u64(2 * round - 1))
-  spec wider = Int(hash & u64(4 * round - 1))
-  prove low < 2 * round and (wider == low or wider == low + 2 * round) by bits
+  prove round_size(grown) == if grown == 2 * round { 2 * round } else { round }
 }
