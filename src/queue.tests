@@ -1,3 +1,4 @@
+import crc
 import random
 import system { FakeDisk }
 
@@ -148,4 +149,20 @@ test "a check finds a changed byte anywhere in the file" (position: u16) {
   at = Int(position) % Fs.files["q/pages"].size
   Fs.files["q/pages"][at] ^= 1
   expect view("q", queue => queue.check()) fails Damaged { .. }
+}
+
+// The slots, the buckets and the hash are laid out by hand, so nothing else would notice a change
+// that made existing queues unreadable. Such a change needs a new `magic`.
+test "the page file's format stays as it is" {
+  Random.bytes.answer_next(List.filled(16, u8(7)))
+  create("q")
+  change(
+    "q",
+    queue => for number in 0..200 {
+      _ = queue.add("c{number}", Moment.from_seconds(number))
+      _ = queue.retry("c{number}", Moment.from_seconds(-number))
+    },
+  )
+
+  expect crc.crc64(0, Fs.files["q/pages"]) == 14156968792181482986
 }
