@@ -19,3 +19,16 @@
    pages are safe.
 6. Rescheduling raises that certificate's retry count by one, and changes no other certificate.
 7. A damaged page or log is reported, and never taken for my data.
+
+## Other rules that a user would notice
+- Only `init` makes a queue, so a mistyped folder is an error, and never an empty queue.
+- Names are compared exactly, so `A.example` and `a.example` are two certificates.
+- A certificate that's removed and added again starts with a retry count of 0.
+- A deadline may be in the past. It's kept to the microsecond, in the years 0 to 9999.
+- `next` prints the soonest certificate even if it isn't due yet. With nothing to print, `next`,
+  `due` and `list` still exit with 0.
+- If a change reaches the log but the page file can't be written, as on a full disk, it's still done.
+  Each command warns of that, and reads from the log, until one can finish the replay.
+- The page file never shrinks. Later certificates reuse the room.
+- Damage is reported, and not repaired. To back a queue up, copy its whole folder while no command
+  is running.
