@@ -67,7 +67,8 @@ and 730 MB of memory.
 - Given a heap that's in order, the moves that are planned for an add, a removal or a reschedule
   leave it in order, and lose or repeat no certificate. No certificate in such a heap comes before
   the one that `next` picks. The earlier deadline comes first, and names settle every tie.
-- The rescheduled certificate has the same name, the new deadline and a count that's one higher.
+- A reschedule gives the heap the certificate that was found under that name, with the new deadline
+  and a count that's one higher.
 - A certificate reads back from its slot as it was written. No two positions share a slot, and no
   slot is on a page of the index or the header. A new bucket only takes names from the one that's
   split.
@@ -76,8 +77,8 @@ and 730 MB of memory.
   removal or reschedule only succeeds once a log has been saved.
 
 **Only tested:**
-- That the planned moves reach the right pages, that the index follows them, and what `due` and
-  `list` print. These are compared with a simple model, and with `sort` on 100,000 certificates.
+- That the heap's reads and moves reach the right pages, that the index follows them, and what the
+  commands print. These are compared with a simple model, and with `sort` on 100,000 certificates.
 - That recovery gives the old state or the new one, and loses nothing that was reported as done.
   Simulations try kills, power cuts, torn writes and failed syncs during each kind of change, and
   again during recovery. test/kill.py kills the real program.

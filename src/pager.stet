@@ -122,11 +122,20 @@ pub fn Pager.commit(take self) {
 
 fn write_through(folder: Path, record: redo.Record) {
   // No page is touched until the log is durable, and the log stays until the pages are.
-  claim before io.save(_, _, durable) { durable }
+  claim before io.save(path, log, durable) {
+    path == log_path(folder)
+      and durable
+      and last redo.encode(record) returned encoded
+      and log == encoded
+  }
+
   claim before io.open_to_write(_, _, _) { io.save returned _ }
   claim before io.File.resize(_, _) { io.save returned _ }
   claim before io.File.write_at(_, _, _) { io.save returned _ and io.File.sync never called }
-  claim before io.remove(_, _) { io.File.sync returned _ and io.File.write_at never failed }
+  claim before io.remove(path, _) {
+    path == log_path(folder) and io.File.sync returned _ and io.File.write_at never failed
+  }
+
   claim never uses files except [
     io.save,
     io.open_to_write,

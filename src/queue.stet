@@ -111,6 +111,11 @@ pub fn Queue.remove(edit self, name: Name) -> Certificate {
 
 // Records a failed attempt, and gives the certificate its new deadline.
 pub fn Queue.retry(edit self, name: Name, deadline: Moment) -> Certificate {
+  claim if succeeds { result.name == name and result.deadline == deadline }
+  claim before heap.update(_, at, changed, _) {
+    last Queue.locate returned found and at == found.0 and changed == found.1.retried(deadline)
+  }
+
   (position, current) = @locate(name)
   retried = current.retried(deadline)
   moves = heap.update(@header.size, position, retried, at => slots.get(edit @pager, at))
