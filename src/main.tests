@@ -122,6 +122,20 @@ test "a change isn't reported as done on a full disk" with scenarios {
   })
 }
 
+test "a file that can't be opened is an error, and never an empty queue" with scenarios {
+  with_queue(() => {
+    before = output_of("list")
+    path = each("q/pages", "q/redo.log")
+    scenarios.main_host().edit_disk(disk => disk.denied = [path])
+    for command in ["init", "list", "retry a +1h"] {
+      expect_error("q {command}", 3, "\"{path}\": access is denied")
+    }
+
+    scenarios.main_host().edit_disk(disk => disk.denied = [])
+    expect output_of("list") == before
+  })
+}
+
 test "a reader that goes away ends the tool with 141" with scenarios {
   with_queue(() => {
     process = scenarios.start_command("q next")
@@ -139,6 +153,27 @@ fn with_full_queue(scene: fn()) {
       List.filled_by(46, number => "c{number} {2100 + number}-01-01\n").join(""),
     )
     scene()
+  })
+}
+
+test "each command warns while a change is only in the log" with scenarios {
+  with_full_queue(() => {
+    // The log of the add fits, but the page file can't grow.
+    scenarios.main_host().edit_disk(disk => disk.max_file_size = 10 * 4096)
+    added = "new 2000-01-01T00:00:00Z 0\n"
+    warning = "warning: the latest change is only in the redo log for now: "
+      + "\"q/pages\": it's too large\n"
+    for command in ["add new 2000-01-01", "next"] {
+      expect run_command("q {command}") == CommandResult { stdout: added, stderr: warning }
+    }
+
+    // Now the log can't be saved again either.
+    scenarios.main_host().edit_disk(disk => disk.max_file_size = 4096)
+    expect run_command("q next")
+      == CommandResult { stdout: added, stderr: warning.replace("pages", "redo.log") }
+
+    scenarios.main_host().edit_disk(disk => disk.max_file_size = 1 << 30)
+    expect output_of("next") == added and scenarios.read_file_bytes("q/redo.log") is none
   })
 }
 

@@ -105,6 +105,27 @@ test "a commit after a failed recovery keeps the change that was in the log" {
   expect marks() == [4, 2, 3]
 }
 
+test "a log or a page file that can't be opened isn't taken to be missing" {
+  if each(true, false) { strand_a_commit_in_the_log() } else { start_with_two_pages() }
+  Fs.denied = [each("q/redo.log", "q/pages")]
+  expect open("q") fails io.Error { reason: :denied, .. }
+}
+
+fn marks_unless_unreadable() -> List<u8>? {
+  marks() catch io.Error(_) { return none }
+}
+
+test "whichever call fails, a change that's only in the log is read or the failure is reported" {
+  strand_a_commit_in_the_log()
+  Fs.free_bytes = 1_000_000
+  working_calls = each(0..=60)
+  Fs.failing_calls = [working_calls]
+  expect marks_unless_unreadable() is none | some([2, 2, 3])
+  if working_calls == 60 { expect not Fs.failing_calls.is_empty() }  // None was left out.
+  Fs.failing_calls = []
+  expect marks() == [2, 2, 3]
+}
+
 test "a damaged page or log is reported" {
   strand_a_commit_in_the_log()
   path = each("q/pages", "q/redo.log")

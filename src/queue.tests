@@ -87,6 +87,27 @@ test "a queue agrees with the model as it grows to four levels, shrinks and grow
   }
 }
 
+test "long names, distant deadlines and large counts are kept as certificates move" {
+  create("q")
+  counts: List<Size> = [255, 256, 65_535, 65_536, 1 << 32, (1 << 55) + 1]
+  (year_0, year_9999) = (-62_167_219_200, 253_402_300_799)
+  names: List<Name> = List.filled_by(40, number => number.zero_pad(255))
+  var model = Model {}
+  change(
+    "q",
+    queue => for number, name in names {
+      (second, retries) = (year_0 + number, counts[number % counts.size])
+      queue.push(Certificate { name, deadline: Moment.from_seconds(second), retries })
+      model.entries[name] = (second, retries)
+    },
+  )
+
+  for number, name in names {
+    change("q", queue => step(edit queue, edit model, :retry, name, year_9999 - number))
+    expect_same(model)
+  }
+}
+
 test "a change that fails halfway saves nothing" {
   create("q")
   expect change("q", queue => {

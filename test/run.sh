@@ -25,4 +25,12 @@ expect 0 'a.example 2027-03-02T00:00:00Z 1' q next
 expect 1 '' q show b.example
 expect 2 '' q add 'two words' 2027-03-01
 expect 2 '' q add "$(printf 'not\377utf8')" 2027-03-01
+
+# Lost output has a code of its own, since 1 to 4 would tell a script to repeat the retry.
+code=0
+"$PROGRAM" q retry a.example 2027-03-03 > /dev/full 2> err || code=$?
+[ "$code" = 6 ] || { echo "lost output: expected 6, but got $code"; exit 1; }
+grep -q 'the command was carried out, but its output was lost' err
+expect 0 'a.example 2027-03-03T00:00:00Z 2' q next
+
 [ "$(ls -A q)" = pages ]
