@@ -1,6 +1,12 @@
 # Notes
 
 ## Open questions about the spec
+- **Must every command notice an outdated page?** No crash leaves one, but restoring part of a backup
+  can, or a disk that drops a write after syncing it. Here only `list` and `check` notice, since they
+  read the whole file. The other commands read a few pages, and may answer from an outdated one or
+  change it, though a change doesn't hide it from `check`. To catch it on every read would take a
+  tree of checksums, with a new file format and more writes for each change. Nothing notices if the
+  whole queue is put back as it once was, or if a log is deleted before its replay has begun.
 - **How long can a certificate's name be?** The spec doesn't say, but pages have a fixed size. A
   name has room for 255 bytes, which holds any DNS name, serial number or fingerprint. A longer one
   is refused, and never cut short.
@@ -18,7 +24,9 @@
 5. No page is touched until the change is safe in the redo log, and the log isn't trimmed until the
    pages are safe.
 6. Rescheduling raises that certificate's retry count by one, and changes no other certificate.
-7. A damaged page or log is reported, and never taken for my data.
+7. A damaged page or log is reported, and never taken for my data. If a page has instead gone back
+   to what it once held, whole and with its old checksum, `list` and `check` report it. The open
+   question about that says where this stops.
 
 ## Other rules that a user would notice
 - Only `init` makes a queue, so a mistyped folder is an error, and never an empty queue.
@@ -30,5 +38,7 @@
 - If a change reaches the log but the page file can't be written, as on a full disk, it's still done.
   Each command warns of that, and reads from the log, until one can finish the replay.
 - The page file never shrinks. Later certificates reuse the room.
+- A queue that was last changed before outdated pages were caught isn't checked for them. Its next
+  change reads the whole file once, and from then on it is.
 - Damage is reported, and not repaired. To back a queue up, copy its whole folder while no command
   is running.

@@ -34,7 +34,7 @@ in UTC), an RFC 3339 time, or a wait from now, such as `+6h` or `+30d`.
 | `next` | Prints the one that's due soonest, and leaves it queued. Ties go by name |
 | `due [TIME]` | Prints those that are due by then, or by now, soonest first |
 | `show NAME`, `list` | Prints one, or all of them in order |
-| `check` | Reads every page, and reports any damage |
+| `check` | Reads every page, and reports any that's damaged or out of date |
 
 | Exit code | What it means |
 |-|-|
@@ -53,7 +53,9 @@ take turns.
 ## How it works
 - **The page file,** `pages`, has 4,096-byte pages, each with a checksum. Each position in the heap
   has 15 children, which share a page, so a million certificates make seven levels. A hash index in
-  the same file finds a name's position by reading one page (src/layout.stet).
+  the same file finds a name's position by reading one page (src/layout.stet). Page 0 has the total
+  of the other pages' checksums, so `list` and `check` notice a page that's out of date. The other
+  commands don't (NOTES.md).
 - **The redo log,** `redo.log`, holds the new contents of each page that a change touches. It's
   saved first, then the pages are written and synced, and then it's trimmed, by removing it. The
   next command replays a log that a crash left behind, so never delete one (src/pager.stet).

@@ -4,7 +4,7 @@
 // from just one older bucket. A bucket is a page, with a count and then the links, in no order.
 import siphash
 import ./layout
-import ./page { Damaged, Page }
+import ./page { Damaged }
 import ./pager { Pager }
 
 const links_at = 8
@@ -82,7 +82,7 @@ fn bucket_of(hash: u64, count: BucketCount) -> Size {
   if bucket < count { bucket } else { bucket - round }
 }
 
-fn link_count(bucket: Page) -> Int {
+fn link_count(bucket: [u8]) -> Int {
   count = Int(bucket.load_le16(0))
   if count > max_links {
     fail Damaged { problem: "a bucket of the index is overfull" }
@@ -91,22 +91,22 @@ fn link_count(bucket: Page) -> Int {
   count
 }
 
-fn links_in(bucket: Page) -> List<Link> {
+fn links_in(bucket: [u8]) -> List<Link> {
   List.filled_by(link_count(bucket), at => link_at(bucket, at))
 }
 
-fn link_at(bucket: Page, at: Int) -> Link {
+fn link_at(bucket: [u8], at: Int) -> Link {
   start = links_at + at * link_size
   Link { hash: bucket.load_le64(start), position: bucket.load_le64(start + 8) }
 }
 
-fn set_link(edit bucket: Page, at: Int, link: Link) {
+fn set_link(edit bucket: [u8], at: Int, link: Link) {
   start = links_at + at * link_size
   bucket.store_le64(start, link.hash)
   bucket.store_le64(start + 8, link.position)
 }
 
-fn push(edit bucket: Page, link: Link) {
+fn push(edit bucket: [u8], link: Link) {
   // There's a bucket for every 60 slots of the heap, so one that's waiting to be split expects at
   // most 120 links. The odds that it gets more than its 255 are under 1 in 10^24.
   count = link_count(bucket)

@@ -113,6 +113,19 @@ test "damage is reported" with scenarios {
   })
 }
 
+test "list and check report a page that has gone back to what it was" with scenarios {
+  with_queue(() => {
+    earlier = scenarios.read_file_bytes("q/pages") else panic("init makes this file")
+    _ = output_of("retry a {each("2027-03-01", "2027-01-02")}")  // Only the first moves it.
+    var pages = scenarios.read_file_bytes("q/pages") else panic("init makes this file")
+    pages[2 * 4096..3 * 4096].copy_from(earlier[2 * 4096..3 * 4096])
+    scenarios.write_file("q/pages", pages)
+    for command in ["list", "check"] {
+      expect_error("q {command}", 4, "the queue is damaged: a page is out of date")
+    }
+  })
+}
+
 test "a change isn't reported as done on a full disk" with scenarios {
   with_queue(() => {
     scenarios.set_disk_fault(:full)

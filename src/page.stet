@@ -1,8 +1,10 @@
-// A fixed-size page, whose last four bytes are a checksum.
+// A fixed-size page. It has a body, then four bytes for a total, and then four for its checksum.
 import crc
 
 pub const page_size = 4096
-pub const body_size = page_size - 4
+pub const body_size = page_size - 8
+const total_at = body_size
+const checksum_at = page_size - 4
 
 pub type Page = List<u8> where it.size == page_size
 
@@ -11,14 +13,24 @@ pub data Damaged { problem: Text }
 
 pub fn blank() -> Page { List.filled(page_size, u8(0)) }
 
-// Sets the checksum, once the body is ready to be written.
-pub fn seal(edit page: Page, number: Size) { page.store_le32(body_size, checksum(page, number)) }
+// Sets the checksum, once the rest is ready to be written.
+pub fn seal(edit page: Page, number: Size) { page.store_le32(checksum_at, checksum(page, number)) }
 
-pub fn is_intact(page: Page, number: Size) -> Bool {
-  page.load_le32(body_size) == checksum(page, number)
+// Returns the checksum that the page was last sealed with, or 0 if it's new.
+pub fn seal_of(page: Page) -> u32 { page.load_le32(checksum_at) }
+
+pub fn is_intact(page: Page, number: Size) -> Bool { seal_of(page) == checksum(page, number) }
+
+// An outdated page passes its own checksum, so page 0 has the total of all the others' checksums.
+// Files from before there was a total have 0 there, which stands for none.
+pub fn total_in(page: Page) -> u32? {
+  total = page.load_le32(total_at)
+  if total == 0 { none } else { total }
 }
+
+pub fn set_total(edit page: Page, total: u32) { page.store_le32(total_at, total) }
 
 // It covers the page's number too, to catch a page that has landed in the wrong place.
 fn checksum(page: Page, number: Size) -> u32 {
-  crc.crc32c(crc.crc32c(0, u64(number).le_bytes()), page[..body_size])
+  crc.crc32c(crc.crc32c(0, u64(number).le_bytes()), page[..checksum_at])
 }

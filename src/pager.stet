@@ -4,7 +4,7 @@
 // file, and trims the log. So there's a log only if a commit was interrupted, and recovery is just
 // to commit its record again.
 import io
-import ./page { Damaged, Page, page_size }
+import ./page { Damaged, Page, body_size, page_size }
 import ./redo
 
 const max_cached_pages = 1024
@@ -83,13 +83,16 @@ pub fn Pager.read<T: Owned, E>(edit self, number: Size, look: fn(Page) -> T fail
   look(@cache[number])
 }
 
-// Returns a page to change. The change is saved by the next commit.
-pub fn Pager.modify(edit self, number: Size) -> edit Page fails Damaged | io.Error {
+// Returns a page's body to change. The change is saved by the next commit.
+pub fn Pager.modify(edit self, number: Size) -> edit [u8] fails Damaged | io.Error {
+  @stage(number)
+  @pending.pages[number][..body_size]
+}
+
+fn Pager.stage(edit self, number: Size) {
   if not @pending.pages.has(number) {
     @pending.pages[number] = @cache.swap_remove(number) else @load(number)
   }
-
-  @pending.pages[number]
 }
 
 // Adds a blank page at the end.
@@ -109,12 +112,42 @@ fn Pager.load(self, number: Size) -> Page {
   fail Damaged { problem: "page {number} is missing" }
 }
 
+// Reads every page, and fails if one is damaged, or is from another time than the rest.
+pub fn Pager.check(edit self) {
+  found = @add_up_seals()
+  if @read(0, contents => page.total_in(contents)) is some(total) and total != found {
+    fail Damaged { problem: "a page is out of date" }
+  }
+}
+
+fn Pager.add_up_seals(edit self) -> u32 {
+  var total: u32 = 0
+  for number in 1..@page_count { total +%= @read(number, contents => page.seal_of(contents)) }
+  total
+}
+
+// Gives each changed page its checksum, and page 0 their new total. The total is adjusted, and not
+// counted afresh, so a change that was made on top of an outdated page doesn't hide it.
+fn Pager.seal(edit self) {
+  @stage(0)
+  var total = page.total_in(@pending.pages[0]) else @add_up_seals()
+  for number, edit changed in @pending.pages {
+    if number == 0 { continue }
+    total -%= page.seal_of(changed)
+    page.seal(edit changed, number)
+    total +%= page.seal_of(changed)
+  }
+
+  page.set_total(edit @pending.pages[0], total)
+  page.seal(edit @pending.pages[0], 0)
+}
+
 // Saves every change, and ends the turn. Once this returns, no crash can lose them.
 pub fn Pager.commit(take self) {
   require @page_count > 0  // An empty page file would look as if it had been cut short.
   claim if succeeds { io.save returned _ }
 
-  for number, edit changed in @pending.pages { page.seal(edit changed, number) }
+  @seal()
 
   // Once the log has it, the change is done, even if the page file has to catch up later.
   write_through(@folder, @pending) catch io.Error(cause) { warn_of_unfinished(cause) }

@@ -12,6 +12,7 @@ fn grow_and_mark(mark: u8) {
 
 fn marks() -> List<u8> {
   var pager = open("q"), found = List<u8>()
+  pager.check()
   for number in 0..pager.page_count { found.push(pager.read(number, contents => contents[0])) }
   found
 }
@@ -75,13 +76,13 @@ test "any write or sync may fail, and then the power during recovery" {
   expect_old_or_new(was_done)
 }
 
-// The disk has room for the log of a new page, but not for that page as well.
+// The disk has room for the log of a new page and page 0, but not for that page as well.
 fn strand_a_commit_in_the_log() {
   start_with_two_pages()
   var pager = open("q")
   pager.append()
   pager.modify(2)[0] = 3
-  Fs.free_bytes = page_size + 100
+  Fs.free_bytes = 2 * page_size + 100
   pager.commit()
   expect Fs.files.has("q/redo.log")
 }
@@ -129,7 +130,7 @@ test "whichever call fails, a change that's only in the log is read or the failu
 test "a damaged page or log is reported" {
   strand_a_commit_in_the_log()
   path = each("q/pages", "q/redo.log")
-  Fs.files[path][100] ^= 1
+  Fs.files[path][page_size + 100] ^= 1  // The log has no copy of page 1.
   expect marks() fails Damaged { .. }
 }
 

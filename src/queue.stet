@@ -83,7 +83,9 @@ pub fn Queue.due(edit self, by: Moment) -> List<Certificate> {
   heap.due(@header.size, by, at => slots.get(edit @pager, at))
 }
 
+// This has to read most of the file anyway, so it makes sure that no page is out of date.
 pub fn Queue.list(edit self) -> List<Certificate> {
+  @pager.check()
   var all = List<Certificate>()
   for position in 0..@header.size { all.push(slots.get(edit @pager, position)) }
   all.sort_with((a, b) => a.comes_before(b))
@@ -125,10 +127,7 @@ pub fn Queue.retry(edit self, name: Name, deadline: Moment) -> Certificate {
 
 // Reads every page, and fails unless the heap is in order and the index agrees with it.
 pub fn Queue.check(edit self) {
-  for number in 0..@pager.page_count {
-    @pager.read(number, _ => {})
-  }
-
+  @pager.check()
   for position in 0..@header.size {
     certificate = slots.get(edit @pager, position)
     if position > 0 and certificate.comes_before(slots.get(edit @pager, heap.parent(position))) {

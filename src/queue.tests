@@ -128,11 +128,7 @@ test "a queue has to be made, and only once" {
 
 test "a change to one of 3,000 certificates reads only a few of the 256 pages" {
   create("q")
-  change(
-    "q",
-    queue => for number in 0..3000 { _ = queue.add("c{number}", Moment.from_seconds(number)) },
-  )
-
+  add_many(3000)
   expect Fs.files["q/pages"].size == 256 * page.page_size
   reads = Disk.read_at.calls.size
   _ = change("q", queue => queue.retry("c0", Moment.from_seconds(5000)))
@@ -172,6 +168,61 @@ test "a check finds a changed byte anywhere in the file" (position: u16) {
   expect view("q", queue => queue.check()) fails Damaged { .. }
 }
 
+fn page_at(file: [u8], number: Int) -> [u8] { file[number * page.page_size..][..page.page_size] }
+
+fn put_back(earlier: [u8], number: Int) {
+  Fs.files["q/pages"][number * page.page_size..][..page.page_size].copy_from(
+    page_at(earlier, number)
+  )
+}
+
+fn add_many(count: Int) {
+  change(
+    "q",
+    queue => for number in 0..count { _ = queue.add("c{number}", Moment.from_seconds(number)) },
+  )
+}
+
+test "any page that's put back as it was is found, even after another change" {
+  create("q")
+  add_many(100)
+  earlier = copy Fs.files["q/pages"]
+  _ = change("q", queue => queue.retry("c0", Moment.from_seconds(500)))
+  changed = List
+    .filled_by(earlier.size / page.page_size, number => number)
+    .filter(number => page_at(earlier, number) != page_at(Fs.files["q/pages"], number))
+  expect changed.size >= 5  // the header, a bucket and three levels
+
+  put_back(earlier, changed[each(0..changed.size)])
+  if each(false, true) {
+    _ = change("q", queue => queue.add("late", Moment.from_seconds(900)))
+  }
+
+  expect view("q", queue => queue.check()) fails Damaged { problem: "a page is out of date" }
+  expect view("q", queue => queue.list()) fails Damaged { problem: "a page is out of date" }
+}
+
+// Makes the file what it would have been before page 0 had a total.
+fn remove_total() {
+  var first: page.Page = copy page_at(Fs.files["q/pages"], 0)
+  page.set_total(edit first, 0)
+  page.seal(edit first, 0)
+  put_back(first, 0)
+}
+
+test "a queue that has no total can be read, and gets one with its next change" {
+  create("q")
+  add_many(100)
+  remove_total()
+  earlier = copy Fs.files["q/pages"]
+  expect view("q", queue => queue.list()).size == 100
+
+  _ = change("q", queue => queue.retry("c0", Moment.from_seconds(-1)))
+  view("q", queue => queue.check())
+  put_back(earlier, layout.place_of(0).page)
+  expect view("q", queue => queue.check()) fails Damaged { problem: "a page is out of date" }
+}
+
 // The slots, the buckets and the hash are laid out by hand, so nothing else would notice a change
 // that made existing queues unreadable. Such a change needs a new `magic`.
 test "the page file's format stays as it is" {
@@ -185,5 +236,7 @@ test "the page file's format stays as it is" {
     },
   )
 
+  expect page.total_in(copy page_at(Fs.files["q/pages"], 0)) == 2558925219
+  remove_total()
   expect crc.crc64(0, Fs.files["q/pages"]) == 14156968792181482986
 }
