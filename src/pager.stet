@@ -4,64 +4,52 @@
 // file, and trims the log. So there's a log only if a commit was interrupted, and recovery is just
 // to commit its record again.
 import io
+import ./disk_model { DiskModel, body_of, page_at, placeholder, recovered }
 import ./page { Damaged, Page, body_size, page_size }
 import ./redo
+import ./storage { Storage, log_path, pages_path }
 
 const max_cached_pages = 1024
-
-// The folder has no page file.
-pub data Missing {}
 
 // Saving the log failed, which can happen even after it has taken effect.
 pub data Unconfirmed { cause: io.Error }
 
 // One turn at the folder. Other runs wait until it's committed or dropped.
 pub type Pager {
-  folder: Path,
-  lock: io.Lock,
-  file: io.File?,        // none until the first commit has made it
+  storage: Storage,
   pending: redo.Record,  // the pages that the file doesn't have yet
   cache: Map<Size, Page> = Map(),
   pub readonly page_count: Size,
 }
 
-fn pages_path(folder: Path) -> Path { "{folder}/pages" }
-
-fn log_path(folder: Path) -> Path { "{folder}/redo.log" }
-
 // Waits for its turn, and finishes any commit that was interrupted. A folder that has never had a
 // commit has no pages.
-pub fn open(folder: Path) -> Pager {
-  lock = io.lock("{folder}/")
-  unfinished = recover(folder)
-  file = open_pages(folder)
-  size = if file is some(opened) { opened.size() } else { 0 }
-  if unfinished is none and file is not none and (size == 0 or size % page_size != 0) {
+pub fn open(folder: Path, disk: ProofOnly<DiskModel> = placeholder()) -> Pager {
+  var storage = Storage(folder, disk)
+  unfinished = recover(edit storage)
+  file_size = storage.open_pages()
+  size = file_size else 0
+  if unfinished is none and file_size is not none and (size == 0 or size % page_size != 0) {
     fail Damaged { problem: "the page file has been cut short" }
   }
 
   pending = unfinished else redo.Record { old_page_count: size / page_size, pages: Map() }
   var page_count = pending.old_page_count
   for number, _ in pending.pages { page_count = max(page_count, number + 1) }
-  Pager { folder, lock, file, pending, page_count }
-}
-
-fn open_pages(folder: Path) -> io.File? {
-  io.open(pages_path(folder)) catch io.Error { reason: :missing, .. } { return none }
+  Pager { storage, pending, page_count }
 }
 
 // Replays the log, if there is one. If the disk won't allow that, as when it's full, this returns
 // the log's record, so that the pages can still be read, and the next commit includes it.
-fn recover(folder: Path) -> redo.Record? {
-  log = io.read(log_path(folder)) catch io.Error { reason: :missing, .. } { return none }
-  record = redo.decode(log)
-  size = io.stat(pages_path(folder))?.size else 0
+fn recover(edit storage: Storage) -> redo.Record? {
+  record = try storage.read_log()
+  size = io.stat(pages_path(storage.folder))?.size else 0
   if size / page_size < record.old_page_count {
     fail Damaged { problem: "the page file has been cut short" }
   }
 
   // The log is saved again, because a log that can be read may not have reached the disk.
-  write_through(folder, record) catch e {
+  write_through(edit storage, record) catch e {
     match e {
       Unconfirmed(failure) => warn_of_unfinished(failure.cause)
       io.Error(cause) => warn_of_unfinished(cause)
@@ -101,10 +89,8 @@ pub fn Pager.append(edit self) {
   @page_count += 1
 }
 
-fn Pager.load(self, number: Size) -> Page {
-  if @file is some(file)
-      and number < @page_count
-      and file.read_exact(number * page_size, page_size) is some(loaded) {
+fn Pager.load(edit self, number: Size) -> Page {
+  if number < @page_count and @storage.read_page(number) is some(loaded) {
     if page.is_intact(loaded, number) { return loaded }
     fail Damaged { problem: "page {number} fails its checksum" }
   }
@@ -150,13 +136,24 @@ pub fn Pager.commit(take self) {
   @seal()
 
   // Once the log has it, the change is done, even if the page file has to catch up later.
-  write_through(@folder, @pending) catch io.Error(cause) { warn_of_unfinished(cause) }
+  write_through(edit @storage, @pending) catch io.Error(cause) { warn_of_unfinished(cause) }
 }
 
-fn write_through(folder: Path, record: redo.Record) {
+fn write_through(edit storage: Storage, record: redo.Record) {
+  spec changed = recovered((old storage).disk.pages, record)
+
+  // Once the log is saved, a crash can only leave the changed pages. Until then it may leave those
+  // or whatever it could before.
+  claim if succeeds or fails io.Error(_) { storage.disk.must_hold(changed) }
+  claim if fails Unconfirmed(_) {
+    identical(storage.disk, (old storage).disk.replacing_log(record))
+  }
+
+  claim if succeeds { storage.disk.pages == changed }
+
   // No page is touched until the log is durable, and the log stays until the pages are.
   claim before io.save(path, log, durable) {
-    path == log_path(folder)
+    path == log_path((old storage).folder)
       and durable
       and last redo.encode(record) returned encoded
       and log == encoded
@@ -166,7 +163,9 @@ fn write_through(folder: Path, record: redo.Record) {
   claim before io.File.resize(_, _) { io.save returned _ }
   claim before io.File.write_at(_, _, _) { io.save returned _ and io.File.sync never called }
   claim before io.remove(path, _) {
-    path == log_path(folder) and io.File.sync returned _ and io.File.write_at never failed
+    path == log_path((old storage).folder)
+      and io.File.sync returned _
+      and io.File.write_at never failed
   }
 
   claim never uses files except [
@@ -178,17 +177,26 @@ fn write_through(folder: Path, record: redo.Record) {
     io.remove,
   ]
 
-  io.save(log_path(folder), redo.encode(record)) catch cause { fail Unconfirmed { cause } }
+  storage.save_log(record) catch cause { fail Unconfirmed { cause } }
 
   // Pages that an earlier try added are cut off first. If that try's sync failed, writing over
   // them may never save them.
-  file = io.open_to_write(pages_path(folder))
-  file.resize(record.old_page_count * page_size)
-  for number, contents in record.pages { file.write_at(number * page_size, contents) }
-  file.sync()
+  storage.cut(record.old_page_count)
+  for number, contents in record.pages {
+    invariant storage.folder == (old storage).folder
+    invariant identical(storage.disk.logs, [some(record)])
+    invariant recovered(storage.disk.pages, record) == changed
+    invariant record.old_page_count <= storage.disk.after_sync.size <= changed.size
+    invariant every other in 0..changed.size {
+      _rest.has(other) or page_at(storage.disk.after_sync, other) == changed[other]
+    }
 
-  // If a power cut brings the log back, it's still the latest change, and is safe to replay.
-  io.remove(log_path(folder), durable: false)
+    storage.write_page(number, contents)
+  }
+
+  prove storage.disk.after_sync == changed
+  storage.sync_pages()
+  storage.remove_log()
 }
 
 fn warn_of_unfinished(cause: io.Error) {

@@ -12,6 +12,25 @@ pub data Record {
 
 Record is Bytes { is_saved = true }
 
+// The number of pages that the file has after the change.
+pub spec fn pages_after(record: Record) -> Int {
+  opaque
+
+  claim result >= record.old_page_count
+  claim every number, _ in record.pages { number < result }
+  claim result == record.old_page_count or record.pages.has(result - 1)
+
+  end_of(record.pages.entry_list(), record.old_page_count)
+}
+
+spec fn end_of(entries: [MapEntry<Size, Page>], least: Int) -> Int {
+  claim result >= least and every entry in entries { entry.key < result }
+  claim result == least or any entry in entries { entry.key == result - 1 }
+
+  last = entries.last() else return least
+  max(end_of(entries[..entries.size - 1], least), last.key + 1)
+}
+
 pub fn encode(record: Record) -> List<u8> {
   var log = bytes.encode(record)
   log.put_le32(crc.crc32c(0, log))

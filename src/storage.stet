@@ -1,0 +1,112 @@
+// The queue's two files, with a method for each thing that's done to them.
+//
+// Each method keeps a model of the disk in step with its call. It first moves the model to where
+// an interrupted call would leave it, so a call that's killed leaves it as one that fails does, and
+// the claims cover both.
+import io
+import ./disk_model { DiskModel, body_of, recovered }
+import ./page { Page, page_size }
+import ./redo { Record }
+
+// The folder is locked for as long as this lasts.
+pub type Storage {
+  pub readonly folder: Path,
+  lock: io.Lock,
+  reader: io.File? = none,
+  writer: io.File? = none,
+  pub readonly disk: ProofOnly<DiskModel>,
+}
+  // Only saving a log can change what a crash would leave.
+  claim every method except [save_log] { @disk.adds_no_outcome(old @disk) }
+
+pub fn pages_path(folder: Path) -> Path { "{folder}/pages" }
+
+pub fn log_path(folder: Path) -> Path { "{folder}/redo.log" }
+
+// Waits until no other run is using the folder.
+pub fn Storage.new(folder: Path, disk: ProofOnly<DiskModel>) -> Storage {
+  Storage { folder, lock: io.lock("{folder}/"), disk }
+}
+
+pub fn Storage.read_log(edit self) -> Record? {
+  claim if succeeds and result is none { io.read failed io.Error { reason: :missing, .. } }
+
+  log = io.read(log_path(@folder)) catch io.Error { reason: :missing, .. } { return none }
+  redo.decode(log)
+}
+
+// Returns the page file's size in bytes, or none if there's no such file.
+pub fn Storage.open_pages(edit self) -> Size? {
+  claim if succeeds and result is none { io.open failed io.Error { reason: :missing, .. } }
+
+  file = io.open(pages_path(@folder)) catch io.Error { reason: :missing, .. } { return none }
+  size = file.size()
+  @reader = file
+  size
+}
+
+// Returns none if the file ends first.
+pub fn Storage.read_page(edit self, number: Size) -> Page? {
+  file = try @reader
+  try file.read_exact(number * page_size, page_size)
+}
+
+pub fn Storage.save_log(edit self, record: Record) {
+  claim if succeeds { io.save returned _ }
+  claim identical(
+    @disk,
+    if succeeds { (old @disk).log_saved(record) } else { (old @disk).replacing_log(record) },
+  )
+
+  @disk = proof_only(@disk.replacing_log(record))
+  io.save(log_path(@folder), redo.encode(record))
+  @disk = proof_only(@disk.log_saved(record))
+}
+
+// Opens the page file for writing, and cuts it to this many pages.
+pub fn Storage.cut(edit self, count: Size) {
+  proved require every log in @disk.logs { log is some(record) and record.old_page_count <= count }
+  claim before io.open_to_write(path, _, _) { path == pages_path(old @folder) }
+  claim before io.File.resize(_, size) { size == count * page_size }
+  claim if succeeds { io.File.resize returned _ }
+
+  @disk = proof_only(@disk.cutting(count))
+  file = io.open_to_write(pages_path(@folder))
+  file.resize(count * page_size)
+  @writer = file
+  @disk = proof_only(@disk.cut(count))
+}
+
+pub fn Storage.write_page(edit self, number: Size, contents: Page) {
+  proved require every log in @disk.logs { log is some(record) and record.pages.has(number) }
+  claim before io.File.write_at(_, at, data) { at == number * page_size and data == contents }
+  claim if succeeds { io.File.write_at returned _ }
+
+  file = @writer else panic("the file is cut before it's written")
+  @disk = proof_only(@disk.written(number, disk_model.garbage()))
+  file.write_at(number * page_size, contents)
+  @disk = proof_only(@disk.written(number, body_of(contents)))
+}
+
+pub fn Storage.sync_pages(edit self) {
+  proved require every log in @disk.logs {
+    recovered(@disk.after_sync, log) == recovered(@disk.pages, log)
+  }
+
+  claim if succeeds { io.File.sync returned _ }
+
+  file = @writer else panic("the file is cut before it's synced")
+  spec synced = @disk.synced()
+  @disk = proof_only(@disk.syncing())
+  file.sync()
+  @disk = proof_only(synced)
+}
+
+// This isn't synced. If a power cut brings the log back, it's still the latest change, and is safe
+// to replay.
+pub fn Storage.remove_log(edit self) {
+  proved require @disk.may_hold(@disk.pages)
+
+  @disk = proof_only(@disk.replacing_log(none))
+  io.remove(log_path(@folder), durable: false)
+}
