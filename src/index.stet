@@ -30,31 +30,25 @@ pub fn Index.candidates(self, edit pager: Pager, name: Str) -> List<Size> {
 
 pub fn Index.link(self, edit pager: Pager, name: Str, position: Size) {
   hash = @hash(name)
-  push(edit pager.modify(@page_of(hash)), Link { hash, position: u64(position) })
+  push(edit pager, @page_of(hash), Link { hash, position: u64(position) })
 }
 
 pub fn Index.unlink(self, edit pager: Pager, name: Str, position: Size) {
   link = Link { hash: @hash(name), position: u64(position) }
-  edit bucket = pager.modify(@page_of(link.hash))
-  count = link_count(bucket)
-  for at in 0..count {
-    if link_at(bucket, at) == link {
-      set_link(edit bucket, at, link_at(bucket, count - 1))
-      bucket.store_le16(0, u16(count - 1))
-      return
-    }
-  }
-
-  fail Damaged { problem: "the index has lost {name}" }
+  number = @page_of(link.hash)
+  links = pager.read(number, contents => links_in(contents))
+  at = links.find(link) else fail Damaged { problem: "the index has lost {name}" }
+  set_link(edit pager, number, at, links[links.size - 1])
+  set_count(edit pager, number, links.size - 1)
 }
 
 // Starts to use the next bucket, whose page has to be there, and blank.
 pub fn Index.add_bucket(edit self, edit pager: Pager) {
-  edit source = pager.modify(layout.bucket_page(next_to_split(@bucket_count)))
-  links = links_in(source)
-  source.fill(0)
+  source = layout.bucket_page(next_to_split(@bucket_count))
+  links = pager.read(source, contents => links_in(contents))
+  pager.write(source, 0, [0; page.body_size])
   @bucket_count += 1
-  for link in links { push(edit pager.modify(@page_of(link.hash)), link) }
+  for link in links { push(edit pager, @page_of(link.hash), link) }
 }
 
 // Counts the links, which reads the whole index.
@@ -100,19 +94,24 @@ fn link_at(bucket: [u8], at: Int) -> Link {
   Link { hash: bucket.load_le64(start), position: bucket.load_le64(start + 8) }
 }
 
-fn set_link(edit bucket: [u8], at: Int, link: Link) {
-  start = links_at + at * link_size
-  bucket.store_le64(start, link.hash)
-  bucket.store_le64(start + 8, link.position)
+fn set_link(edit pager: Pager, number: Size, at: Size, link: Link) {
+  var encoded = [u8(0); link_size]
+  encoded.store_le64(0, link.hash)
+  encoded.store_le64(8, link.position)
+  pager.write(number, links_at + at * link_size, encoded)
 }
 
-fn push(edit bucket: [u8], link: Link) {
+fn set_count(edit pager: Pager, number: Size, count: Size) {
+  pager.write(number, 0, u16(count).le_bytes())
+}
+
+fn push(edit pager: Pager, number: Size, link: Link) {
   // There's a bucket for every 60 slots of the heap, so one that's waiting to be split expects at
   // most 120 links. The odds that it gets more than its 255 are under 1 in 10^24.
-  count = link_count(bucket)
+  count = pager.read(number, contents => link_count(contents))
   if count == max_links { panic("random hashes never fill a bucket") }
-  set_link(edit bucket, count, link)
-  bucket.store_le16(0, u16(count + 1))
+  set_link(edit pager, number, count, link)
+  set_count(edit pager, number, count + 1)
 }
 
 // Every name has a bucket, and a new bucket takes names only from the one that's split.

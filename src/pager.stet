@@ -4,7 +4,7 @@
 // file, and trims the log. So there's a log only if a commit was interrupted, and recovery is just
 // to commit its record again.
 import io
-import ./disk_model { DiskModel, body_of, page_at, placeholder, recovered }
+import ./disk_model { DiskModel, body_of, has_no_garbage, page_at, placeholder, recovered }
 import ./page { Damaged, Page, body_size, page_size }
 import ./redo
 import ./storage { Storage, log_path, pages_path }
@@ -20,13 +20,46 @@ pub type Pager {
   pending: redo.Record,  // the pages that the file doesn't have yet
   cache: Map<Size, Page> = Map(),
   pub readonly page_count: Size,
+  pub readonly pages: ProofOnly<List<List<u8>>>,  // the body of each page, as this turn sees it
+}
+  claim @page_count == redo.pages_after(@pending)
+  claim every number, _ in @cache { number < @page_count and not @pending.pages.has(number) }
+  claim if @storage.is_faithful {
+    @pages == recovered(@storage.disk.pages, @pending)
+      and has_no_garbage(@pages)
+      and every number, contents in @cache { body_of(contents) == page_at(@pages, number) }
+  }
+
+// The disk has behaved as its model says, so far.
+pub spec fn Pager.is_faithful(self) -> Bool {
+  opaque
+
+  claim if result { @pages.size == @page_count and has_no_garbage(@pages) }
+
+  @storage.is_faithful
+}
+
+// Nothing has happened since `earlier` but reading.
+pub spec fn Pager.only_read_since(self, earlier: Pager) -> Bool {
+  @pages == earlier.pages
+    and @page_count == earlier.page_count
+    and if @is_faithful() { earlier.is_faithful() }
 }
 
 // Waits for its turn, and finishes any commit that was interrupted. A folder that has never had a
 // commit has no pages.
 pub fn open(folder: Path, disk: ProofOnly<DiskModel> = placeholder()) -> Pager {
+  // It shows one of the outcomes that the disk could have had. Its recovery only saves such an
+  // outcome again, so a crash there can't lead to any other.
+  claim if succeeds and result.is_faithful() { disk.may_hold(result.pages) }
+  claim before Storage.save_log(storage, record) {
+    if storage.is_faithful { disk.may_hold(recovered(storage.disk.pages, record)) }
+  }
+
   var storage = Storage(folder, disk)
   unfinished = recover(edit storage)
+  spec pages = recovered(storage.disk.pages, unfinished)
+  prove if storage.is_faithful { has_no_garbage(pages) }
   file_size = storage.open_pages()
   size = file_size else 0
   if unfinished is none and file_size is not none and (size == 0 or size % page_size != 0) {
@@ -36,13 +69,29 @@ pub fn open(folder: Path, disk: ProofOnly<DiskModel> = placeholder()) -> Pager {
   pending = unfinished else redo.Record { old_page_count: size / page_size, pages: Map() }
   var page_count = pending.old_page_count
   for number, _ in pending.pages { page_count = max(page_count, number + 1) }
-  Pager { storage, pending, page_count }
+  prove if storage.is_faithful { pages == recovered(storage.disk.pages, pending) }
+  Pager { storage, pending, page_count, pages: proof_only(pages) }
 }
 
 // Replays the log, if there is one. If the disk won't allow that, as when it's full, this returns
 // the log's record, so that the pages can still be read, and the next commit includes it.
 fn recover(edit storage: Storage) -> redo.Record? {
+  claim if storage.is_faithful { (old storage).is_faithful }
+  claim if succeeds and storage.is_faithful {
+    (old storage).disk.may_hold(recovered(storage.disk.pages, result))
+  }
+
+  claim before Storage.save_log(saving, record) {
+    if saving.is_faithful {
+      (old storage).disk.may_hold(recovered(saving.disk.pages, record))
+    }
+  }
+
   record = try storage.read_log()
+  prove if storage.is_faithful {
+    (old storage).disk.may_hold(recovered(storage.disk.pages, record))
+  }
+
   size = io.stat(pages_path(storage.folder))?.size else 0
   if size / page_size < record.old_page_count {
     fail Damaged { problem: "the page file has been cut short" }
@@ -61,32 +110,74 @@ fn recover(edit storage: Storage) -> redo.Record? {
   none
 }
 
-pub fn Pager.read<T: Owned, E>(edit self, number: Size, look: fn(Page) -> T fails E) -> T {
-  if @pending.pages.get(number) is some(changed) { return look(changed) }
-  if not @cache.has(number) {
-    if @cache.size >= max_cached_pages { @cache.clear() }
-    @cache[number] = @load(number)
-  }
-
-  look(@cache[number])
+// Looks at a page's body, with this turn's changes.
+pub inline fn Pager.read<T: Owned, E>(edit self, number: Size, look: fn([u8]) -> T fails E) -> T {
+  @fetch(number)
+  look(@fetched_body(number))
 }
 
-// Returns a page's body to change. The change is saved by the next commit.
-pub fn Pager.modify(edit self, number: Size) -> edit [u8] fails Damaged | io.Error {
+// Replaces some of a page's body. The change is saved by the next commit.
+pub fn Pager.write(edit self, number: Size, at: Size, data: [u8]) {
+  require at + data.size <= body_size
+  claim @page_count == old @page_count and if @is_faithful() { (old self).is_faithful() }
+  claim if succeeds { number < @page_count }
+  claim if succeeds and @is_faithful() {
+    @pages == (old @pages).with_item_at(number, overwritten((old @pages)[number], at, data))
+  }
+
   @stage(number)
-  @pending.pages[number][..body_size]
+  @pending.pages[number][at..at + data.size].copy_from(data)
+  @pages = proof_only(recovered(@storage.disk.pages, @pending))
 }
 
-fn Pager.stage(edit self, number: Size) {
-  if not @pending.pages.has(number) {
-    @pending.pages[number] = @cache.swap_remove(number) else @load(number)
-  }
+pub spec fn overwritten(body: [u8], at: Size, data: [u8]) -> [u8] {
+  require at + data.size <= body.size
+
+  body[..at] + data + body[at + data.size..]
 }
 
 // Adds a blank page at the end.
 pub fn Pager.append(edit self) {
+  claim @page_count == old @page_count + 1 and @is_faithful() == (old self).is_faithful()
+  claim if @is_faithful() { @pages == old @pages + [repeated_byte(0, body_size)] }
+
   @pending.pages[@page_count] = page.blank()
   @page_count += 1
+  @pages = proof_only(recovered(@storage.disk.pages, @pending))
+}
+
+// Brings a page into memory.
+fn Pager.fetch(edit self, number: Size) {
+  claim @only_read_since(old self) and identical(@pending, old @pending)
+  claim if succeeds {
+    number < @page_count and (@pending.pages.has(number) or @cache.has(number))
+  }
+
+  if not @pending.pages.has(number) and not @cache.has(number) {
+    if @cache.size >= max_cached_pages { @cache.clear() }
+    @cache[number] = @load(number)
+  }
+}
+
+fn Pager.fetched(self, number: Size) -> read Page {
+  if @pending.pages.get(number) is some(changed) { changed } else { @cache[number] }
+}
+
+fn Pager.fetched_body(self, number: Size) -> [u8] {
+  claim result.size == body_size
+  claim if @is_faithful() { result == page_at(@pages, number) }
+
+  @fetched(number)[..body_size]
+}
+
+// Makes a page part of the next commit.
+fn Pager.stage(edit self, number: Size) {
+  claim @only_read_since(old self)
+  claim if succeeds { @pending.pages.has(number) }
+
+  if not @pending.pages.has(number) {
+    @pending.pages[number] = @cache.swap_remove(number) else @load(number)
+  }
 }
 
 fn Pager.load(edit self, number: Size) -> Page {
@@ -100,21 +191,32 @@ fn Pager.load(edit self, number: Size) -> Page {
 
 // Reads every page, and fails if one is damaged, or is from another time than the rest.
 pub fn Pager.check(edit self) {
+  claim @only_read_since(old self)
+
   found = @add_up_seals()
-  if @read(0, contents => page.total_in(contents)) is some(total) and total != found {
+  @fetch(0)
+  if page.total_in(@fetched(0)) is some(total) and total != found {
     fail Damaged { problem: "a page is out of date" }
   }
 }
 
 fn Pager.add_up_seals(edit self) -> u32 {
+  claim @only_read_since(old self) and identical(@pending, old @pending)
+
   var total: u32 = 0
-  for number in 1..@page_count { total +%= @read(number, contents => page.seal_of(contents)) }
+  for number in 1..@page_count {
+    @fetch(number)
+    total +%= page.seal_of(@fetched(number))
+  }
+
   total
 }
 
 // Gives each changed page its checksum, and page 0 their new total. The total is adjusted, and not
 // counted afresh, so a change that was made on top of an outdated page doesn't hide it.
 fn Pager.seal(edit self) {
+  claim @only_read_since(old self)
+
   @stage(0)
   var total = page.total_in(@pending.pages[0]) else @add_up_seals()
   for number, edit changed in @pending.pages {
@@ -131,7 +233,12 @@ fn Pager.seal(edit self) {
 // Saves every change, and ends the turn. Once this returns, no crash can lose them.
 pub fn Pager.commit(take self) {
   require @page_count > 0  // An empty page file would look as if it had been cut short.
-  claim if succeeds { io.save returned _ }
+  claim if succeeds { io.save returned _ and Storage.save_log returned _ }
+  claim before Storage.save_log(storage, record) {
+    if storage.is_faithful {
+      @is_faithful() and recovered(storage.disk.pages, record) == @pages
+    }
+  }
 
   @seal()
 
@@ -149,7 +256,19 @@ fn write_through(edit storage: Storage, record: redo.Record) {
     identical(storage.disk, (old storage).disk.replacing_log(record))
   }
 
-  claim if succeeds { storage.disk.pages == changed }
+  claim if succeeds {
+    storage.disk.pages == changed
+  } else {
+    recovered(storage.disk.pages, record) == changed
+  }
+
+  claim storage.is_faithful == (old storage).is_faithful
+  claim fails Unconfirmed(_) or (Storage.save_log returned _ and io.save returned _)
+  claim before Storage.save_log(saving, saved) {
+    identical(saved, record)
+      and saving.disk.pages == (old storage).disk.pages
+      and saving.is_faithful == (old storage).is_faithful
+  }
 
   // No page is touched until the log is durable, and the log stays until the pages are.
   claim before io.save(path, log, durable) {
@@ -184,6 +303,7 @@ fn write_through(edit storage: Storage, record: redo.Record) {
   storage.cut(record.old_page_count)
   for number, contents in record.pages {
     invariant storage.folder == (old storage).folder
+    invariant storage.is_faithful == (old storage).is_faithful
     invariant identical(storage.disk.logs, [some(record)])
     invariant recovered(storage.disk.pages, record) == changed
     invariant record.old_page_count <= storage.disk.after_sync.size <= changed.size
@@ -196,6 +316,7 @@ fn write_through(edit storage: Storage, record: redo.Record) {
 
   prove storage.disk.after_sync == changed
   storage.sync_pages()
+  prove recovered(storage.disk.pages, storage.disk.logs[0]) == storage.disk.pages
   storage.remove_log()
 }
 

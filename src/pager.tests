@@ -6,7 +6,7 @@ with Fs, Disk, FileInfo, FileControl = FakeDisk.new()
 fn grow_and_mark(mark: u8) {
   var pager = open("q")
   pager.append()
-  for number in 0..pager.page_count { pager.modify(number)[0] = mark }
+  for number in 0..pager.page_count { pager.write(number, 0, [mark]) }
   pager.commit()
 }
 
@@ -43,7 +43,7 @@ test "a commit reaches the page file, and trims the log" {
 test "edits that aren't committed are dropped" {
   start_with_two_pages()
   var pager = open("q")
-  pager.modify(0)[0] = 9
+  pager.write(0, 0, [9])
   expect pager.read(0, contents => contents[0]) == 9
   _ = take pager
   expect marks() == [2, 2]
@@ -81,7 +81,7 @@ fn strand_a_commit_in_the_log() {
   start_with_two_pages()
   var pager = open("q")
   pager.append()
-  pager.modify(2)[0] = 3
+  pager.write(2, 0, [3])
   Fs.free_bytes = 2 * page_size + 100
   pager.commit()
   expect Fs.files.has("q/redo.log")
@@ -99,7 +99,7 @@ test "on a full disk, a change that's only in the log can be read, and is replay
 test "a commit after a failed recovery keeps the change that was in the log" {
   strand_a_commit_in_the_log()
   var pager = open("q")
-  pager.modify(0)[0] = 4
+  pager.write(0, 0, [4])
   Fs.free_bytes = 1_000_000
   pager.commit()
   Disk.restart(each(0..5))

@@ -66,10 +66,9 @@ fn decode_header(contents: [u8]) -> Header? {
 }
 
 fn save(take queue: Queue) {
-  encoded = concat([magic, bytes.encode(queue.header)])
-  edit contents = queue.pager.modify(layout.header_page)
-  contents.fill(0)
-  contents[..encoded.size].copy_from(encoded)
+  var body = concat([magic, bytes.encode(queue.header)])
+  body.grow_to(page.body_size, 0)
+  queue.pager.write(layout.header_page, 0, body)
   (take queue.pager).commit()
 }
 

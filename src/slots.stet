@@ -30,8 +30,7 @@ pub fn clear(edit pager: Pager, position: Size) { store(edit pager, position, [0
 
 fn store(edit pager: Pager, position: Size, slot: [u8; slot_size]) {
   place = layout.place_of(position)
-  start = place.slot * slot_size
-  pager.modify(place.page)[start..start + slot_size].copy_from(slot)
+  pager.write(place.page, place.slot * slot_size, slot)
 }
 
 fn encode(certificate: Certificate) -> [u8; slot_size] {

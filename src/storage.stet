@@ -4,7 +4,7 @@
 // an interrupted call would leave it, so a call that's killed leaves it as one that fails does, and
 // the claims cover both.
 import io
-import ./disk_model { DiskModel, body_of, recovered }
+import ./disk_model { DiskModel, body_of, has_no_garbage, page_at, recovered }
 import ./page { Page, page_size }
 import ./redo { Record }
 
@@ -15,9 +15,17 @@ pub type Storage {
   reader: io.File? = none,
   writer: io.File? = none,
   pub readonly disk: ProofOnly<DiskModel>,
+
+  // The disk was undamaged at first, and each read has given what the model says. This is the
+  // assumption that the claims about what's read depend on. Only `new` and the reads set it.
+  pub readonly is_faithful: ProofOnly<Bool>,
 }
   // Only saving a log can change what a crash would leave.
   claim every method except [save_log] { @disk.adds_no_outcome(old @disk) }
+  claim every method {
+    if @is_faithful { old @is_faithful }
+  }
+  claim every method except [read_log, open_pages, read_page] { @is_faithful == old @is_faithful }
 
 pub fn pages_path(folder: Path) -> Path { "{folder}/pages" }
 
@@ -25,30 +33,53 @@ pub fn log_path(folder: Path) -> Path { "{folder}/redo.log" }
 
 // Waits until no other run is using the folder.
 pub fn Storage.new(folder: Path, disk: ProofOnly<DiskModel>) -> Storage {
-  Storage { folder, lock: io.lock("{folder}/"), disk }
+  spec is_undamaged = every log in disk.logs { has_no_garbage(recovered(disk.pages, log)) }
+  Storage { folder, lock: io.lock("{folder}/"), disk, is_faithful: proof_only(is_undamaged) }
 }
 
 pub fn Storage.read_log(edit self) -> Record? {
   claim if succeeds and result is none { io.read failed io.Error { reason: :missing, .. } }
+  claim identical(@disk, old @disk)
+  claim if succeeds and @is_faithful { @disk.may_hold(recovered(@disk.pages, result)) }
 
-  log = io.read(log_path(@folder)) catch io.Error { reason: :missing, .. } { return none }
+  found = read_record(log_path(@folder))
+  @is_faithful = proof_only(@is_faithful and any log in @disk.logs { identical(log, found) })
+  found
+}
+
+fn read_record(path: Path) -> Record? {
+  log = io.read(path) catch io.Error { reason: :missing, .. } { return none }
   redo.decode(log)
 }
 
 // Returns the page file's size in bytes, or none if there's no such file.
 pub fn Storage.open_pages(edit self) -> Size? {
   claim if succeeds and result is none { io.open failed io.Error { reason: :missing, .. } }
+  claim identical(@disk, old @disk)
 
-  file = io.open(pages_path(@folder)) catch io.Error { reason: :missing, .. } { return none }
-  size = file.size()
-  @reader = file
+  @reader = open_if_there(pages_path(@folder))
+  size: Size? = if @reader is some(file) { file.size() } else { none }
+  @is_faithful = proof_only(
+    @is_faithful
+      and if has_no_garbage(@disk.pages) { (size else 0) == @disk.pages.size * page_size },
+  )
   size
+}
+
+fn open_if_there(path: Path) -> io.File? {
+  io.open(path) catch io.Error { reason: :missing, .. } { return none }
 }
 
 // Returns none if the file ends first.
 pub fn Storage.read_page(edit self, number: Size) -> Page? {
+  claim before io.File.read_exact(_, at, _) { at == number * page_size }
+
   file = try @reader
-  try file.read_exact(number * page_size, page_size)
+  found: Page = try file.read_exact(number * page_size, page_size)
+  spec expected = page_at(@disk.pages, number)
+  @is_faithful =
+    proof_only(@is_faithful and (expected == disk_model.garbage() or expected == body_of(found)))
+  found
 }
 
 pub fn Storage.save_log(edit self, record: Record) {
