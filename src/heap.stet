@@ -1,9 +1,11 @@
 // The priority heap, apart from where it's stored. Its positions count from 0, which is the top.
 //
-// Each function reads the few positions that it needs through `read`. One that changes the heap
+// Each function reads the few positions that it needs from a Source. One that changes the heap
 // writes nothing itself, and returns the moves for its caller to make. The claims are about any
-// heap that agrees with what was read.
+// heap that the source holds.
+import io
 import ./certificate { Certificate }
+import ./page { Damaged }
 
 // The number of children that a position has. One page holds them all, so each level of the heap
 // costs one page.
@@ -12,14 +14,22 @@ pub const fanout = 15
 // Says to store a certificate at a position, in place of what's there.
 pub data Move { position: Size, certificate: Certificate }
 
+// Where the heap is stored.
+pub trait Source {
+  read_slot(edit self, position: Size) -> Certificate fails Damaged | io.Error
+    claim @only_read_since(old self)
+    claim every heap: List<Certificate> {
+      if succeeds and @holds(heap) and position < heap.size { heap[position] == result }
+    }
+
+  // It has these certificates at its first positions, and has read them truly so far.
+  spec holds(self, heap: [Certificate]) -> Bool
+  spec only_read_since(self, earlier: Self) -> Bool
+}
+
 // No certificate comes before its parent.
 pub spec fn is_ordered(heap: [Certificate]) -> Bool {
   every child in 1..heap.size { not heap[child].comes_before(heap[(child - 1) / fanout]) }
-}
-
-// Every read so far gave what this heap has at that position.
-spec fn was_read(heap: [Certificate]) -> Bool {
-  every fetch(position, _) returned found { position >= heap.size or heap[position] == found }
 }
 
 pub spec fn after_moves(heap: [Certificate], moves: [Move]) -> [Certificate] {
@@ -42,62 +52,65 @@ pub spec fn arranges(moves: [Move], heap: [Certificate], wanted: [Certificate]) 
 }
 
 // Returns the moves that add a certificate to a heap of `size`, which then has one more position.
-pub fn insert<E>(
-  size: Size,
-  added: Certificate,
-  read: fn(Size) -> Certificate fails E,
-) -> List<Move> {
+pub fn insert<S: Source>(size: Size, added: Certificate, edit source: S) -> List<Move> {
+  claim source.only_read_since(old source)
   claim every grown: List<Certificate> {
-    if succeeds and grown.size == size + 1 and was_read(grown) and is_ordered(grown[..size]) {
+    if succeeds
+        and grown.size == size + 1
+        and source.holds(grown[..size])
+        and is_ordered(grown[..size]) {
       arranges(result, grown, grown[..size] + [added])
     }
   }
 
-  rise(size, added, read)
+  rise(size, added, edit source)
 }
 
 // Returns the moves that put `changed` in place of the certificate at a position.
-pub fn update<E>(
+pub fn update<S: Source>(
   size: Size,
   position: Size,
   changed: Certificate,
-  read: fn(Size) -> Certificate fails E,
+  edit source: S,
 ) -> List<Move> {
   require position < size
+  claim source.only_read_since(old source)
   claim every heap: List<Certificate> {
-    if succeeds and heap.size == size and was_read(heap) and is_ordered(heap) {
+    if succeeds and heap.size == size and source.holds(heap) and is_ordered(heap) {
       arranges(result, heap, heap.with_item_at(position, changed))
     }
   }
 
-  if position > 0 and changed.comes_before(fetch(parent(position), read)) {
-    rise(position, changed, read)
+  if position > 0 and changed.comes_before(source.read_slot(parent(position))) {
+    rise(position, changed, edit source)
   } else {
-    sink(size, position, changed, read)
+    sink(size, position, changed, edit source)
   }
 }
 
 // Returns the moves that remove the certificate at a position. The heap loses its last position.
-pub fn remove<E>(size: Size, position: Size, read: fn(Size) -> Certificate fails E) -> List<Move> {
+pub fn remove<S: Source>(size: Size, position: Size, edit source: S) -> List<Move> {
   require position < size
+  claim source.only_read_since(old source)
   claim every heap: List<Certificate> {
-    if succeeds and heap.size == size and was_read(heap) and is_ordered(heap) {
+    if succeeds and heap.size == size and source.holds(heap) and is_ordered(heap) {
       arranges(result, heap[..size - 1], heap.without(position))
     }
   }
 
   last = size - 1
-  if position == last { [] } else { update(last, position, fetch(last, read), read) }
+  if position == last { [] } else { update(last, position, source.read_slot(last), edit source) }
 }
 
 // Returns the certificate that comes before all the others.
-pub fn top<E>(size: Size, read: fn(Size) -> Certificate fails E) -> Certificate? {
+pub fn top<S: Source>(size: Size, edit source: S) -> Certificate? {
   claim if succeeds { (result is none) == (size == 0) }
+  claim source.only_read_since(old source)
   claim every heap: List<Certificate> {
     if succeeds
         and result is some(first)
         and heap.size == size
-        and was_read(heap)
+        and source.holds(heap)
         and is_ordered(heap) {
       heap.has(first) and every other in heap { not other.comes_before(first) }
     }
@@ -105,15 +118,15 @@ pub fn top<E>(size: Size, read: fn(Size) -> Certificate fails E) -> Certificate?
     top_is_first(heap)
   }
 
-  if size == 0 { none } else { fetch(0, read) }
+  if size == 0 { none } else { source.read_slot(0) }
 }
 
 // Returns the certificates that are due by a time, in order. It reads only those and their
 // children.
-pub fn due<E>(size: Size, by: Moment, read: fn(Size) -> Certificate fails E) -> List<Certificate> {
+pub fn due<S: Source>(size: Size, by: Moment, edit source: S) -> List<Certificate> {
   var found = List<Certificate>(), waiting: List<Size> = if size > 0 { [0] } else { [] }
   while waiting.pop() is some(position) {
-    certificate = fetch(position, read)
+    certificate = source.read_slot(position)
     if certificate.deadline > by { continue }
     found.push(certificate)
     first = position * fanout + 1
@@ -131,15 +144,12 @@ pub fn parent(position: Size) -> Size {
 }
 
 // Moves parents down into the hole, until it's where the certificate belongs.
-fn rise<E>(
-  start: Size,
-  certificate: Certificate,
-  read: fn(Size) -> Certificate fails E,
-) -> List<Move> {
-  claim every fetch(position, _) returned _ { position < start }
+fn rise<S: Source>(start: Size, certificate: Certificate, edit source: S) -> List<Move> {
+  claim source.only_read_since(old source)
   claim every heap: List<Certificate> {
     if succeeds
-        and was_read(heap)
+        and start < heap.size
+        and source.holds(heap[..start])
         and is_ordered_around(heap, start)
         and fits_above_children(heap, start, certificate) {
       arranges(result, heap, heap.with_item_at(start, certificate))
@@ -149,8 +159,10 @@ fn rise<E>(
   var moves = List<Move>(), hole = start
   while hole > 0 {
     invariant hole <= start and every move in moves { move.position <= start }
+    invariant source.only_read_since(old source)
     invariant every heap: List<Certificate> {
-      if was_read(heap)
+      if start < heap.size
+          and source.holds(heap[..start])
           and is_ordered_around(heap, start)
           and fits_above_children(heap, start, certificate) {
         is_ordered_around(after_moves(heap, moves), hole)
@@ -163,7 +175,7 @@ fn rise<E>(
       }
     }
 
-    above = fetch(parent(hole), read)
+    above = source.read_slot(parent(hole))
     if not certificate.comes_before(above) { break }
     moves.push(Move { position: hole, certificate: above })
     hole = parent(hole)
@@ -174,16 +186,17 @@ fn rise<E>(
 }
 
 // Moves children up into the hole, until it's where the certificate belongs.
-fn sink<E>(
+fn sink<S: Source>(
   size: Size,
   start: Size,
   certificate: Certificate,
-  read: fn(Size) -> Certificate fails E,
+  edit source: S,
 ) -> List<Move> {
+  claim source.only_read_since(old source)
   claim every heap: List<Certificate> {
     if succeeds
         and heap.size == size
-        and was_read(heap)
+        and source.holds(heap)
         and is_ordered_around(heap, start)
         and fits_below_parent(heap, start, certificate) {
       arranges(result, heap, heap.with_item_at(start, certificate))
@@ -193,9 +206,10 @@ fn sink<E>(
   var moves = List<Move>(), hole = start
   while hole * fanout + 1 < size {
     invariant every move in moves { move.position < size }
+    invariant source.only_read_since(old source)
     invariant every heap: List<Certificate> {
       if heap.size == size
-          and was_read(heap)
+          and source.holds(heap)
           and is_ordered_around(heap, start)
           and fits_below_parent(heap, start, certificate) {
         is_ordered_around(after_moves(heap, moves), hole)
@@ -208,7 +222,7 @@ fn sink<E>(
       }
     }
 
-    (child, below) = soonest_child(size, hole, read)
+    (child, below) = soonest_child(size, hole, edit source)
     if not below.comes_before(certificate) { break }
     moves.push(Move { position: hole, certificate: below })
     hole = child
@@ -218,39 +232,34 @@ fn sink<E>(
   moves
 }
 
-fn soonest_child<E>(
-  size: Size,
-  position: Size,
-  read: fn(Size) -> Certificate fails E,
-) -> (Size, Certificate) {
+fn soonest_child<S: Source>(size: Size, position: Size, edit source: S) -> (Size, Certificate) {
   require position * fanout + 1 < size
   claim if succeeds { 0 < result.0 < size and (result.0 - 1) / fanout == position }
+  claim source.only_read_since(old source)
   claim every heap: List<Certificate> {
-    if succeeds and heap.size == size and was_read(heap) {
+    if succeeds and heap.size == size and source.holds(heap) {
       heap[result.0] == result.1 and fits_above_children(heap, position, result.1)
     }
   }
 
   first = position * fanout + 1
-  var best: Size = first, soonest = fetch(first, read)
+  var best: Size = first, soonest = source.read_slot(first)
   for child in first + 1..min(first + fanout, size) {
     invariant first <= best < child and best < min(first + fanout, size)
+    invariant source.only_read_since(old source)
     invariant every heap: List<Certificate> {
-      if heap.size == size and was_read(heap) {
+      if heap.size == size and source.holds(heap) {
         heap[best] == soonest
           and every at in first..min(child, size) { not heap[at].comes_before(soonest) }
       }
     }
 
-    certificate = fetch(child, read)
+    certificate = source.read_slot(child)
     if certificate.comes_before(soonest) { (best, soonest) = (child, certificate) }
   }
 
   (best, soonest)
 }
-
-// Every read goes through here, so that claims can refer to it.
-fn fetch<E>(position: Size, read: fn(Size) -> Certificate fails E) -> Certificate { read(position) }
 
 // The heap is in order if we ignore what's in the hole, and treat its children as its parent's.
 spec fn is_ordered_around(heap: [Certificate], hole: Int) -> Bool {

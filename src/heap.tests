@@ -1,7 +1,15 @@
 import random
 
-fn make(edit heap: List<Certificate>, moves: [Move]) {
-  for move in moves { heap[move.position] = move.certificate }
+type InMemory { slots: List<Certificate> = [] }
+
+InMemory is Source {
+  fn read_slot(edit self, position: Size) -> Certificate { @slots[position] }
+  spec fn holds(self, heap: [Certificate]) -> Bool { heap.is_prefix_of(@slots) }
+  spec fn only_read_since(self, earlier: InMemory) -> Bool { self == earlier }
+}
+
+fn make(edit heap: InMemory, moves: [Move]) {
+  for move in moves { heap.slots[move.position] = move.certificate }
 }
 
 // There are few deadlines, so that many are tied.
@@ -14,36 +22,36 @@ fn in_order(certificates: [Certificate]) -> List<Certificate> {
 }
 
 test "a heap of four levels gives its certificates back in order" {
-  var rng = random.new(each(1, 2, 3)), heap = List<Certificate>(), model = List<Certificate>()
+  var rng = random.new(each(1, 2, 3)), heap = InMemory {}, model = List<Certificate>()
   for number in 0..900 {
     fresh = any_certificate(edit rng, number)
     if number < 300 or number % 3 == 0 {
-      moves = insert(heap.size, fresh, at => heap[at])
-      heap.push(fresh)
+      moves = insert(heap.slots.size, fresh, edit heap)
+      heap.slots.push(fresh)
       make(edit heap, moves)
       model.push(fresh)
       continue
     }
 
-    position = rng.below(heap.size)
-    model.retain(kept => kept != heap[position])
+    position = rng.below(heap.slots.size)
+    model.retain(kept => kept != heap.slots[position])
     if number % 3 == 1 {
-      moves = update(heap.size, position, fresh, at => heap[at])
+      moves = update(heap.slots.size, position, fresh, edit heap)
       make(edit heap, moves)
       model.push(fresh)
     } else {
-      moves = remove(heap.size, position, at => heap[at])
-      _ = heap.pop()
+      moves = remove(heap.slots.size, position, edit heap)
+      _ = heap.slots.pop()
       make(edit heap, moves)
     }
   }
 
   for expected in in_order(model) {
-    expect top(heap.size, at => heap[at]) == expected
-    moves = remove(heap.size, 0, at => heap[at])
-    _ = heap.pop()
+    expect top(heap.slots.size, edit heap) == expected
+    moves = remove(heap.slots.size, 0, edit heap)
+    _ = heap.slots.pop()
     make(edit heap, moves)
   }
 
-  expect top(heap.size, at => heap[at]) is none
+  expect top(heap.slots.size, edit heap) is none
 }

@@ -21,6 +21,8 @@ data Link { hash: u64, position: u64 }
 
 // Returns the positions whose names have the same hash as this one. Only the heap has the names.
 pub fn Index.candidates(self, edit pager: Pager, name: Str) -> List<Size> {
+  claim pager.only_read_since(old pager)
+
   hash = @hash(name)
   links = pager.read(@page_of(hash), contents => links_in(contents))
   links.filter(link => link.hash == hash).map(link => {
@@ -29,11 +31,21 @@ pub fn Index.candidates(self, edit pager: Pager, name: Str) -> List<Size> {
 }
 
 pub fn Index.link(self, edit pager: Pager, name: Str, position: Size) {
+  claim pager.follows(old pager)
+  claim if succeeds and pager.is_faithful() {
+    layout.same_heap_pages(pager.pages, (old pager).pages)
+  }
+
   hash = @hash(name)
   push(edit pager, @page_of(hash), Link { hash, position: u64(position) })
 }
 
 pub fn Index.unlink(self, edit pager: Pager, name: Str, position: Size) {
+  claim pager.follows(old pager)
+  claim if succeeds and pager.is_faithful() {
+    layout.same_heap_pages(pager.pages, (old pager).pages)
+  }
+
   link = Link { hash: @hash(name), position: u64(position) }
   number = @page_of(link.hash)
   links = pager.read(number, contents => links_in(contents))
@@ -44,11 +56,21 @@ pub fn Index.unlink(self, edit pager: Pager, name: Str, position: Size) {
 
 // Starts to use the next bucket, whose page has to be there, and blank.
 pub fn Index.add_bucket(edit self, edit pager: Pager) {
+  claim pager.follows(old pager)
+  claim if succeeds and pager.is_faithful() {
+    layout.same_heap_pages(pager.pages, (old pager).pages)
+  }
+
   source = layout.bucket_page(next_to_split(@bucket_count))
   links = pager.read(source, contents => links_in(contents))
   pager.write(source, 0, [0; page.body_size])
   @bucket_count += 1
-  for link in links { push(edit pager, @page_of(link.hash), link) }
+  for link in links {
+    invariant pager.follows(old pager)
+    invariant if pager.is_faithful() { layout.same_heap_pages(pager.pages, (old pager).pages) }
+
+    push(edit pager, @page_of(link.hash), link)
+  }
 }
 
 // Counts the links, which reads the whole index.

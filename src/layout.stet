@@ -14,7 +14,7 @@ const unused_slots = fanout - 1
 pub data Place { page: Size, slot: Size }
 
 pub fn place_of(position: Size) -> Place {
-  claim result.slot < fanout
+  claim result.slot < fanout and is_heap_page(result.page)
 
   heap_page = (position + unused_slots) / fanout
   Place {
@@ -24,6 +24,22 @@ pub fn place_of(position: Size) -> Place {
 }
 
 pub fn bucket_page(bucket: Size) -> Size { 1 + bucket * pages_per_group }
+
+pub spec fn is_bucket_page(number: Int) -> Bool { number > 0 and number % pages_per_group == 1 }
+
+pub spec fn is_heap_page(number: Int) -> Bool { number > 0 and not is_bucket_page(number) }
+
+pub spec fn same_heap_pages(pages: [[u8]], earlier: [[u8]]) -> Bool {
+  pages.size >= earlier.size and every number in 0..earlier.size {
+    if is_heap_page(number) { pages[number] == earlier[number] }
+  }
+}
+
+pub spec fn same_bucket_pages(pages: [[u8]], earlier: [[u8]]) -> Bool {
+  pages.size >= earlier.size and every number in 0..earlier.size {
+    if is_bucket_page(number) { pages[number] == earlier[number] }
+  }
+}
 
 pub fn page_count(groups: Size) -> Size { 1 + groups * pages_per_group }
 

@@ -39,11 +39,15 @@ pub spec fn Pager.is_faithful(self) -> Bool {
   @storage.is_faithful
 }
 
+// The turn has no more pages than it had, and nothing has undone a read that went against the
+// model.
+pub spec fn Pager.follows(self, earlier: Pager) -> Bool {
+  @page_count == earlier.page_count and if @is_faithful() { earlier.is_faithful() }
+}
+
 // Nothing has happened since `earlier` but reading.
 pub spec fn Pager.only_read_since(self, earlier: Pager) -> Bool {
-  @pages == earlier.pages
-    and @page_count == earlier.page_count
-    and if @is_faithful() { earlier.is_faithful() }
+  @follows(earlier) and @pages == earlier.pages
 }
 
 // Waits for its turn, and finishes any commit that was interrupted. A folder that has never had a
@@ -119,7 +123,7 @@ pub inline fn Pager.read<T: Owned, E>(edit self, number: Size, look: fn([u8]) ->
 // Replaces some of a page's body. The change is saved by the next commit.
 pub fn Pager.write(edit self, number: Size, at: Size, data: [u8]) {
   require at + data.size <= body_size
-  claim @page_count == old @page_count and if @is_faithful() { (old self).is_faithful() }
+  claim @follows(old self)
   claim if succeeds { number < @page_count }
   claim if succeeds and @is_faithful() {
     @pages == (old @pages).with_item_at(number, overwritten((old @pages)[number], at, data))

@@ -2,7 +2,7 @@
 import bytes { Bytes }
 import io
 import ./certificate { Certificate, Name }
-import ./heap { Move }
+import ./heap { Move, after_moves, is_ordered }
 import ./index { Index }
 import ./layout
 import ./page { Damaged }
@@ -15,7 +15,35 @@ data Header { size: Size, index: Index }
 
 Header is Bytes { is_saved = true }
 
-pub type Queue { pager: Pager, header: Header }
+pub type Queue {
+  pager: Pager,
+  header: Header,
+  pub readonly certificates: ProofOnly<List<Certificate>>,  // in the heap's order
+}
+
+// The pages really have these certificates.
+spec fn Queue.is_stored(self) -> Bool {
+  @certificates.size == @header.size and slots.hold(@pager.pages, @certificates)
+}
+
+pub spec fn Queue.is_sound(self) -> Bool { @is_stored() and is_ordered(@certificates) }
+
+// The disk has behaved as its model says, so far.
+pub spec fn Queue.is_faithful(self) -> Bool { @pager.is_faithful() }
+
+Queue is heap.Source {
+  fn read_slot(edit self, position: Size) -> Certificate { slots.get(edit @pager, position) }
+
+  spec fn holds(self, heap: [Certificate]) -> Bool {
+    @is_faithful() and slots.hold(@pager.pages, heap)
+  }
+
+  spec fn only_read_since(self, earlier: Queue) -> Bool {
+    @pager.only_read_since(earlier.pager)
+      and @header == earlier.header
+      and @certificates == earlier.certificates
+  }
+}
 
 // The request doesn't fit what's in the folder, so nothing was changed.
 pub type Refusal = no_queue | queue_exists | already_queued(Name) | not_queued(Name)
@@ -29,7 +57,8 @@ pub fn create(folder: Path) {
 
   var key = [u8(0); 16]
   key.copy_from(Random.bytes(16))
-  save(Queue { pager: pages, header: Header { size: 0, index: Index { key, bucket_count: 1 } } })
+  header = Header { size: 0, index: Index { key, bucket_count: 1 } }
+  save(Queue { pager: pages, header, certificates: proof_only([]) })
 }
 
 // Looks at the queue, while no other run can change it. Any edits are dropped.
@@ -57,7 +86,7 @@ fn open(folder: Path) -> Queue {
     fail Damaged { problem: "the page file isn't the size that its header gives" }
   }
 
-  Queue { pager: pages, header }
+  Queue { pager: pages, header, certificates: proof_only([]) }
 }
 
 fn decode_header(contents: [u8]) -> Header? {
@@ -74,12 +103,20 @@ fn save(take queue: Queue) {
 
 // Returns the certificate that's due soonest, and leaves it queued.
 pub fn Queue.next(edit self) -> Certificate? {
-  heap.top(@header.size, at => slots.get(edit @pager, at))
+  claim if succeeds and @is_faithful() and (old self).is_sound() {
+    if result is some(first) {
+      @certificates.has(first) and every other in @certificates { not other.comes_before(first) }
+    } else {
+      @certificates.is_empty()
+    }
+  }
+
+  heap.top(@header.size, edit self)
 }
 
 // Returns the certificates whose deadlines are at or before a time, soonest first.
 pub fn Queue.due(edit self, by: Moment) -> List<Certificate> {
-  heap.due(@header.size, by, at => slots.get(edit @pager, at))
+  heap.due(@header.size, by, edit self)
 }
 
 // This has to read most of the file anyway, so it makes sure that no page is out of date.
@@ -94,17 +131,27 @@ pub fn Queue.list(edit self) -> List<Certificate> {
 pub fn Queue.get(edit self, name: Name) -> Certificate { @locate(name).1 }
 
 pub fn Queue.add(edit self, name: Name, deadline: Moment) -> Certificate {
+  claim if succeeds { result == Certificate { name, deadline, retries: 0 } }
+  claim if succeeds and @is_faithful() and (old self).is_sound() {
+    @is_sound() and is_permutation(@certificates, old @certificates + [result])
+  }
+
   if @find(name) is not none { fail Refusal.already_queued(name) }
   added = Certificate { name, deadline }
-  moves = heap.insert(@header.size, added, at => slots.get(edit @pager, at))
+  moves = heap.insert(@header.size, added, edit self)
   @push(added)
   @make(moves)
   added
 }
 
 pub fn Queue.remove(edit self, name: Name) -> Certificate {
+  claim if succeeds { result.name == name }
+  claim if succeeds and @is_faithful() and (old self).is_sound() {
+    @is_sound() and is_permutation(@certificates + [result], old @certificates)
+  }
+
   (position, removed) = @locate(name)
-  moves = heap.remove(@header.size, position, at => slots.get(edit @pager, at))
+  moves = heap.remove(@header.size, position, edit self)
   @pop()
   @make(moves)
   removed
@@ -117,9 +164,17 @@ pub fn Queue.retry(edit self, name: Name, deadline: Moment) -> Certificate {
     last Queue.locate returned found and at == found.0 and changed == found.1.retried(deadline)
   }
 
+  claim if succeeds and @is_faithful() and (old self).is_sound() {
+    @is_sound() and any position, was in old @certificates {
+      was.name == name
+        and result.retries == was.retries + 1
+        and is_permutation(@certificates, (old @certificates).with_item_at(position, result))
+    }
+  }
+
   (position, current) = @locate(name)
   retried = current.retried(deadline)
-  moves = heap.update(@header.size, position, retried, at => slots.get(edit @pager, at))
+  moves = heap.update(@header.size, position, retried, edit self)
   @make(moves)
   retried
 }
@@ -149,7 +204,16 @@ fn Queue.locate(edit self, name: Name) -> (Size, Certificate) {
 }
 
 fn Queue.find(edit self, name: Name) -> (Size, Certificate)? {
+  claim @only_read_since(old self)
+  claim if succeeds and result is some((position, found)) {
+    position < @header.size
+      and found.name == name
+      and if @is_faithful() and @is_stored() { @certificates[position] == found }
+  }
+
   for position in @header.index.candidates(edit @pager, name) {
+    invariant @only_read_since(old self)
+
     if position >= @header.size {
       fail Damaged { problem: "the index points outside the heap" }
     }
@@ -164,30 +228,71 @@ fn Queue.find(edit self, name: Name) -> (Size, Certificate)? {
 // Only `push`, `pop` and `make` write to the heap. Each leaves the index with exactly one link for
 // each position, under the name that's there.
 fn Queue.push(edit self, added: Certificate) {
-  if not layout.has_room(@header.index.bucket_count, @header.size) {
-    for _ in 0..layout.pages_per_group { @pager.append() }
-    @header.index.add_bucket(edit @pager)
-  }
+  require @header.size < slots.max_positions
+  claim if @is_faithful() { (old self).is_faithful() }
+  claim if succeeds { @certificates == old @certificates + [added] }
+  claim if succeeds and @is_faithful() and (old self).is_stored() { @is_stored() }
 
+  if not layout.has_room(@header.index.bucket_count, @header.size) { @grow() }
   slots.put(edit @pager, @header.size, added)
+  @certificates = proof_only(@certificates + [added])
+  spec earlier = @pager.pages
   @header.index.link(edit @pager, added.name, @header.size)
+  proof slots.still_hold(@pager.pages, earlier, @certificates)
   @header.size += 1
 }
 
+fn Queue.grow(edit self) {
+  claim if @is_faithful() { (old self).is_faithful() }
+  claim @certificates == old @certificates
+  claim if succeeds and @is_faithful() and (old self).is_stored() { @is_stored() }
+
+  for _ in 0..layout.pages_per_group {
+    invariant @is_faithful() == (old self).is_faithful()
+    invariant if @is_faithful() { (old @pager.pages).is_prefix_of(@pager.pages) }
+
+    @pager.append()
+  }
+
+  @header.index.add_bucket(edit @pager)
+  proof slots.still_hold(@pager.pages, old @pager.pages, @certificates)
+}
+
 fn Queue.pop(edit self) {
+  claim if @is_faithful() { (old self).is_faithful() }
+  claim if succeeds and @is_faithful() and (old self).is_stored() {
+    @is_stored()
+      and @certificates == (old @certificates)[..@header.size]
+      and @header.size == old @header.size - 1
+  }
+
   @header.size -= 1
   last = slots.get(edit @pager, @header.size)
   @header.index.unlink(edit @pager, last.name, @header.size)
+  proof slots.still_hold(@pager.pages, old @pager.pages, @certificates)
   slots.clear(edit @pager, @header.size)
+  @certificates = proof_only(@certificates.first_items(@header.size))
 }
 
 fn Queue.make(edit self, moves: [Move]) {
-  for move in moves {
+  claim if @is_faithful() { (old self).is_faithful() }
+  claim if succeeds { @certificates == after_moves(old @certificates, moves) }
+  claim if succeeds and @is_faithful() and (old self).is_stored() { @is_stored() }
+
+  for done, move in moves {
+    invariant if @is_faithful() { (old self).is_faithful() }
+    invariant @certificates == after_moves(old @certificates, moves[..done])
+    invariant if @is_faithful() and (old self).is_stored() { @is_stored() }
+
     replaced = slots.get(edit @pager, move.position)
     slots.put(edit @pager, move.position, move.certificate)
+    @certificates = proof_only(after_moves(old @certificates, moves[..done + 1]))
+    spec earlier = @pager.pages
     if replaced.name != move.certificate.name {
       @header.index.unlink(edit @pager, replaced.name, move.position)
       @header.index.link(edit @pager, move.certificate.name, move.position)
     }
+
+    proof slots.still_hold(@pager.pages, earlier, @certificates)
   }
 }

@@ -5,17 +5,52 @@
 //     byte  16     the name's size
 //     bytes 17-271 the name, and then zeros
 import ./certificate { Certificate, Name, max_name_bytes }
+import ./disk_model { page_at }
 import ./heap { fanout }
 import ./layout
-import ./page { Damaged }
-import ./pager { Pager }
+import ./page { Damaged, body_size }
+import ./pager { Pager, overwritten }
 
 const retries_at = 8
 const name_size_at = 16
 const name_at = 17
 const slot_size = name_at + max_name_bytes
 
+// The most that a list can have, and so the most that the proofs cover. It would take 87 petabytes.
+pub const max_positions = 1 << 48
+
+// The certificate that these pages have at a position of the heap.
+pub spec fn stored_at(pages: [[u8]], position: Size) -> Certificate? {
+  opaque
+
+  place = layout.place_of(position)
+  body = page_at(pages, place.page)
+  if body.size == body_size { decode(slot_in(body, place.slot)) } else { none }
+}
+
+spec fn slot_in(body: [u8], slot: Int) -> [u8] {
+  require body.size == body_size and 0 <= slot < fanout
+
+  body[slot * slot_size..][..slot_size]
+}
+
+// The pages have these certificates, each at its position.
+pub spec fn hold(pages: [[u8]], heap: [Certificate]) -> Bool {
+  heap.size <= max_positions
+    and every position in 0..heap.size { stored_at(pages, position) == heap[position] }
+}
+
+// The index and every other position are as they were.
+pub spec fn only_changed(pages: [[u8]], earlier: [[u8]], position: Size) -> Bool {
+  layout.same_bucket_pages(pages, earlier) and every other: Size {
+    other == position or stored_at(pages, other) == stored_at(earlier, other)
+  }
+}
+
 pub fn get(edit pager: Pager, position: Size) -> Certificate {
+  claim pager.only_read_since(old pager)
+  claim if succeeds and pager.is_faithful() { stored_at(pager.pages, position) == result }
+
   place = layout.place_of(position)
   found =
     pager.read(place.page, contents => decode(contents[place.slot * slot_size..][..slot_size]))
@@ -23,14 +58,58 @@ pub fn get(edit pager: Pager, position: Size) -> Certificate {
 }
 
 pub fn put(edit pager: Pager, position: Size, certificate: Certificate) {
+  claim pager.follows(old pager)
+  claim if succeeds and pager.is_faithful() {
+    stored_at(pager.pages, position) == certificate
+      and only_changed(pager.pages, (old pager).pages, position)
+  }
+
+  proof reads_back(certificate)
   store(edit pager, position, encode(certificate))
 }
 
-pub fn clear(edit pager: Pager, position: Size) { store(edit pager, position, [0; slot_size]) }
+pub fn clear(edit pager: Pager, position: Size) {
+  claim pager.follows(old pager)
+  claim if succeeds and pager.is_faithful() {
+    only_changed(pager.pages, (old pager).pages, position)
+  }
+
+  store(edit pager, position, [0; slot_size])
+}
 
 fn store(edit pager: Pager, position: Size, slot: [u8; slot_size]) {
+  claim pager.follows(old pager)
+  claim if succeeds and pager.is_faithful() {
+    stored_at(pager.pages, position) == decode(slot)
+      and only_changed(pager.pages, (old pager).pages, position)
+  }
+
+  spec earlier = pager.pages
   place = layout.place_of(position)
   pager.write(place.page, place.slot * slot_size, slot)
+  proof if pager.is_faithful() {
+    prove every other: Size {
+      stored_at(pager.pages, other)
+        == if other == position { decode(slot) } else { stored_at(earlier, other) }
+    } by {
+      layout.nothing_overlaps(position, other, 0)
+      slots_are_apart(earlier[place.page], place.slot, layout.place_of(other).slot, slot)
+      unfold stored_at(pager.pages, other)
+      unfold stored_at(earlier, other)
+    }
+  }
+}
+
+proof fn slots_are_apart(body: [u8], slot: Int, other: Int, written: [u8]) {
+  require body.size == body_size and written.size == slot_size
+  require 0 <= slot < fanout and 0 <= other < fanout
+  claim slot_in(overwritten(body, slot * slot_size, written), other)
+    == if other == slot { written } else { slot_in(body, other) }
+}
+
+// Changes to the index or the header, and new pages, leave the heap as it was.
+pub proof fn still_hold(pages: [[u8]], earlier: [[u8]], heap: [Certificate]) {
+  claim if hold(earlier, heap) and layout.same_heap_pages(pages, earlier) { hold(pages, heap) }
 }
 
 fn encode(certificate: Certificate) -> [u8; slot_size] {
