@@ -31,6 +31,50 @@ pub proof fn ties_are_settled(a: Certificate, b: Certificate) {
   claim if a.name != b.name { a.comes_before(b) != b.comes_before(a) }
 }
 
+pub spec fn times_queued(certificates: [Certificate], name: Name) -> Int {
+  certificates.count(queued => queued.name == name)
+}
+
+pub spec fn has_no_repeats(certificates: [Certificate]) -> Bool {
+  opaque
+
+  every name: Name { times_queued(certificates, name) <= 1 }
+}
+
+pub proof fn adding_repeats_nothing(
+  before: [Certificate],
+  after: [Certificate],
+  added: Certificate,
+) {
+  claim if has_no_repeats(before)
+      and times_queued(before, added.name) == 0
+      and is_permutation(after, before + [added]) {
+    has_no_repeats(after)
+  }
+}
+
+pub proof fn removing_repeats_nothing(before: [Certificate], after: [Certificate], position: Size) {
+  claim if has_no_repeats(before)
+      and position < before.size
+      and is_permutation(after, before.without(position)) {
+    has_no_repeats(after) and is_permutation(after + [before[position]], before)
+  }
+}
+
+pub proof fn replacing_repeats_nothing(
+  before: [Certificate],
+  after: [Certificate],
+  position: Size,
+  changed: Certificate,
+) {
+  claim if has_no_repeats(before)
+      and position < before.size
+      and before[position].name == changed.name
+      and is_permutation(after, before.with_item_at(position, changed)) {
+    has_no_repeats(after)
+  }
+}
+
 // Returns the certificate as it is after one more failed attempt.
 pub fn Certificate.retried(self, deadline: Moment) -> Certificate {
   claim result.name == @name and result.deadline == deadline and result.retries == @retries + 1

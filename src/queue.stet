@@ -1,7 +1,7 @@
 // The storage engine: a queue of certificates in a folder. It keeps the heap and the index in step.
 import bytes { Bytes }
 import io
-import ./certificate { Certificate, Name }
+import ./certificate { Certificate, Name, has_no_repeats, times_queued }
 import ./heap { Move, after_moves, is_ordered }
 import ./index { Index }
 import ./layout
@@ -21,12 +21,20 @@ pub type Queue {
   pub readonly certificates: ProofOnly<List<Certificate>>,  // in the heap's order
 }
 
-// The pages really have these certificates.
-spec fn Queue.is_stored(self) -> Bool {
-  @certificates.size == @header.size and slots.hold(@pager.pages, @certificates)
+// The pages have these certificates, and the index leads to each of them.
+spec fn is_stored(pages: [[u8]], header: Header, certificates: [Certificate]) -> Bool {
+  certificates.size == header.size
+    and slots.hold(pages, certificates)
+    and every position, queued in certificates {
+      header.index.leads_to(pages, queued.name, position)
+    }
 }
 
-pub spec fn Queue.is_sound(self) -> Bool { @is_stored() and is_ordered(@certificates) }
+spec fn Queue.is_stored(self) -> Bool { is_stored(@pager.pages, @header, @certificates) }
+
+pub spec fn Queue.is_sound(self) -> Bool {
+  @is_stored() and is_ordered(@certificates) and has_no_repeats(@certificates)
+}
 
 // The disk has behaved as its model says, so far.
 pub spec fn Queue.is_faithful(self) -> Bool { @pager.is_faithful() }
@@ -128,7 +136,13 @@ pub fn Queue.list(edit self) -> List<Certificate> {
   all
 }
 
-pub fn Queue.get(edit self, name: Name) -> Certificate { @locate(name).1 }
+pub fn Queue.get(edit self, name: Name) -> Certificate {
+  claim if succeeds and @is_faithful() and (old self).is_sound() {
+    result.name == name and (old @certificates).has(result)
+  }
+
+  @locate(name).1
+}
 
 pub fn Queue.add(edit self, name: Name, deadline: Moment) -> Certificate {
   claim if succeeds { result == Certificate { name, deadline, retries: 0 } }
@@ -136,11 +150,16 @@ pub fn Queue.add(edit self, name: Name, deadline: Moment) -> Certificate {
     @is_sound() and is_permutation(@certificates, old @certificates + [result])
   }
 
+  claim if fails :already_queued(_) and @is_faithful() and (old self).is_sound() {
+    times_queued(old @certificates, name) > 0
+  }
+
   if @find(name) is not none { fail Refusal.already_queued(name) }
   added = Certificate { name, deadline }
   moves = heap.insert(@header.size, added, edit self)
   @push(added)
   @make(moves)
+  proof certificate.adding_repeats_nothing(old @certificates, @certificates, added)
   added
 }
 
@@ -154,6 +173,7 @@ pub fn Queue.remove(edit self, name: Name) -> Certificate {
   moves = heap.remove(@header.size, position, edit self)
   @pop()
   @make(moves)
+  proof certificate.removing_repeats_nothing(old @certificates, @certificates, position)
   removed
 }
 
@@ -176,6 +196,7 @@ pub fn Queue.retry(edit self, name: Name, deadline: Moment) -> Certificate {
   retried = current.retried(deadline)
   moves = heap.update(@header.size, position, retried, edit self)
   @make(moves)
+  proof certificate.replacing_repeats_nothing(old @certificates, @certificates, position, retried)
   retried
 }
 
@@ -200,19 +221,33 @@ pub fn Queue.check(edit self) {
 }
 
 fn Queue.locate(edit self, name: Name) -> (Size, Certificate) {
+  claim if fails :not_queued(_) and @is_faithful() and (old self).is_sound() {
+    times_queued(old @certificates, name) == 0
+  }
+
   @find(name) else fail Refusal.not_queued(name)
 }
 
 fn Queue.find(edit self, name: Name) -> (Size, Certificate)? {
   claim @only_read_since(old self)
+  claim if succeeds and result is none and @is_faithful() and @is_stored() {
+    times_queued(@certificates, name) == 0
+  }
+
   claim if succeeds and result is some((position, found)) {
     position < @header.size
       and found.name == name
       and if @is_faithful() and @is_stored() { @certificates[position] == found }
   }
 
-  for position in @header.index.candidates(edit @pager, name) {
+  candidates = @header.index.candidates(edit @pager, name)
+  for done, position in candidates {
     invariant @only_read_since(old self)
+    invariant if @is_faithful() and @is_stored() {
+      every tried in candidates[..done] {
+        tried < @header.size and @certificates[tried].name != name
+      }
+    }
 
     if position >= @header.size {
       fail Damaged { problem: "the index points outside the heap" }
@@ -234,7 +269,9 @@ fn Queue.push(edit self, added: Certificate) {
   claim if succeeds and @is_faithful() and (old self).is_stored() { @is_stored() }
 
   if not layout.has_room(@header.index.bucket_count, @header.size) { @grow() }
+  spec grown = @pager.pages
   slots.put(edit @pager, @header.size, added)
+  proof index.still_leads(@header.index, @pager.pages, grown)
   @certificates = proof_only(@certificates + [added])
   spec earlier = @pager.pages
   @header.index.link(edit @pager, added.name, @header.size)
@@ -254,6 +291,7 @@ fn Queue.grow(edit self) {
     @pager.append()
   }
 
+  proof index.still_leads(@header.index, @pager.pages, old @pager.pages)
   @header.index.add_bucket(edit @pager)
   proof slots.still_hold(@pager.pages, old @pager.pages, @certificates)
 }
@@ -270,7 +308,9 @@ fn Queue.pop(edit self) {
   last = slots.get(edit @pager, @header.size)
   @header.index.unlink(edit @pager, last.name, @header.size)
   proof slots.still_hold(@pager.pages, old @pager.pages, @certificates)
+  spec unlinked = @pager.pages
   slots.clear(edit @pager, @header.size)
+  proof index.still_leads(@header.index, @pager.pages, unlinked)
   @certificates = proof_only(@certificates.first_items(@header.size))
 }
 
@@ -285,7 +325,9 @@ fn Queue.make(edit self, moves: [Move]) {
     invariant if @is_faithful() and (old self).is_stored() { @is_stored() }
 
     replaced = slots.get(edit @pager, move.position)
+    spec before_move = @pager.pages
     slots.put(edit @pager, move.position, move.certificate)
+    proof index.still_leads(@header.index, @pager.pages, before_move)
     @certificates = proof_only(after_moves(old @certificates, moves[..done + 1]))
     spec earlier = @pager.pages
     if replaced.name != move.certificate.name {
