@@ -178,6 +178,8 @@ fn read_links(edit pager: Pager, number: Size) -> List<Link> {
 }
 
 fn link_at(bucket: [u8], at: Int) -> Link {
+  require bucket.size == page.body_size and 0 <= at < max_links
+
   start = links_at + at * link_size
   Link { hash: bucket.load_le64(start), position: bucket.load_le64(start + 8) }
 }

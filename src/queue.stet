@@ -2,12 +2,14 @@
 import bytes { Bytes }
 import io
 import ./certificate { Certificate, Name, has_no_repeats, times_queued }
+import ./disk_model { DiskModel, page_at, placeholder, recovered }
 import ./heap { Move, after_moves, is_ordered }
 import ./index { Index }
 import ./layout
 import ./page { Damaged }
 import ./pager { Pager }
 import ./slots
+import ./storage { Storage }
 
 const magic = "renewal heap v1\n"
 
@@ -34,6 +36,21 @@ spec fn Queue.is_stored(self) -> Bool { is_stored(@pager.pages, @header, @certif
 
 pub spec fn Queue.is_sound(self) -> Bool {
   @is_stored() and is_ordered(@certificates) and has_no_repeats(@certificates)
+}
+
+// The certificates that these pages have, in the heap's order.
+pub spec fn certificates_in(pages: [[u8]]) -> [Certificate] {
+  header = decode_header(page_at(pages, layout.header_page)) else return []
+  slots.heap_in(pages, header.size)
+}
+
+// The pages have a heap that's in order, with no name twice, and an index that leads to each.
+pub spec fn is_queue(pages: [[u8]]) -> Bool {
+  certificates = certificates_in(pages)
+  decode_header(page_at(pages, layout.header_page)) is some(header)
+    and is_stored(pages, header, certificates)
+    and is_ordered(certificates)
+    and has_no_repeats(certificates)
 }
 
 // The disk has behaved as its model says, so far.
@@ -85,8 +102,21 @@ pub fn change<T: Owned, E>(folder: Path, work: fn(edit Queue) -> T fails E) -> T
   outcome
 }
 
-fn open(folder: Path) -> Queue {
-  var pages = pager.open(folder) catch io.Error { reason: :missing, .. } { fail Refusal.no_queue }
+fn open(folder: Path, disk: ProofOnly<DiskModel> = placeholder()) -> Queue {
+  claim if succeeds and result.is_faithful() {
+    disk.may_hold(result.pager.pages)
+      and result.certificates == certificates_in(result.pager.pages)
+      and result.is_sound() == is_queue(result.pager.pages)
+  }
+
+  claim before Storage.save_log(storage, record) {
+    if storage.is_faithful { disk.may_hold(recovered(storage.disk.pages, record)) }
+  }
+
+  var pages = pager.open(folder, disk) catch io.Error { reason: :missing, .. } {
+    fail Refusal.no_queue
+  }
+
   if pages.page_count == 0 { fail Refusal.no_queue }
   header = pages.read(layout.header_page, contents => decode_header(contents))
     else fail Damaged { problem: "the header isn't one that this program wrote" }
@@ -94,7 +124,8 @@ fn open(folder: Path) -> Queue {
     fail Damaged { problem: "the page file isn't the size that its header gives" }
   }
 
-  Queue { pager: pages, header, certificates: proof_only([]) }
+  spec certificates = slots.heap_in(pages.pages, header.size)
+  Queue { pager: pages, header, certificates: proof_only(certificates) }
 }
 
 fn decode_header(contents: [u8]) -> Header? {
@@ -102,10 +133,38 @@ fn decode_header(contents: [u8]) -> Header? {
   bytes.try_decode_at<Header>(try contents.strip_prefix(magic), edit at)
 }
 
-fn save(take queue: Queue) {
-  var body = concat([magic, bytes.encode(queue.header)])
+fn encode_header(header: Header) -> List<u8> {
+  claim result.size >= page.body_size and decode_header(result) == header
+
+  var body = concat([magic, bytes.encode(header)])
   body.grow_to(page.body_size, 0)
-  queue.pager.write(layout.header_page, 0, body)
+  body
+}
+
+fn save(take queue: Queue) {
+  claim if succeeds { Pager.commit returned _ }
+  claim before Storage.save_log(storage, record) {
+    pages = recovered(storage.disk.pages, record)
+    if storage.is_faithful {
+      queue.is_faithful()
+        and if queue.is_sound() {
+          is_queue(pages) and certificates_in(pages) == queue.certificates
+        }
+    }
+  }
+
+  spec earlier = queue.pager.pages
+  queue.pager.write(layout.header_page, 0, encode_header(queue.header))
+  proof {
+    slots.still_hold(queue.pager.pages, earlier, queue.certificates)
+    index.still_leads(queue.header.index, queue.pager.pages, earlier)
+    if queue.is_faithful() and (old queue).is_sound() {
+      prove queue.pager.pages[0] == encode_header(queue.header)
+      prove certificates_in(queue.pager.pages) == queue.certificates
+      prove is_queue(queue.pager.pages)
+    }
+  }
+
   (take queue.pager).commit()
 }
 

@@ -168,11 +168,11 @@ test "a check finds a changed byte anywhere in the file" (position: u16) {
   expect view("q", queue => queue.check()) fails Damaged { .. }
 }
 
-fn page_at(file: [u8], number: Int) -> [u8] { file[number * page.page_size..][..page.page_size] }
+fn page_of(file: [u8], number: Int) -> [u8] { file[number * page.page_size..][..page.page_size] }
 
 fn put_back(earlier: [u8], number: Int) {
   Fs.files["q/pages"][number * page.page_size..][..page.page_size].copy_from(
-    page_at(earlier, number)
+    page_of(earlier, number)
   )
 }
 
@@ -190,7 +190,7 @@ test "any page that's put back as it was is found, even after another change" {
   _ = change("q", queue => queue.retry("c0", Moment.from_seconds(500)))
   changed = List
     .filled_by(earlier.size / page.page_size, number => number)
-    .filter(number => page_at(earlier, number) != page_at(Fs.files["q/pages"], number))
+    .filter(number => page_of(earlier, number) != page_of(Fs.files["q/pages"], number))
   expect changed.size >= 5  // the header, a bucket and three levels
 
   put_back(earlier, changed[each(0..changed.size)])
@@ -204,7 +204,7 @@ test "any page that's put back as it was is found, even after another change" {
 
 // Makes the file what it would have been before page 0 had a total.
 fn remove_total() {
-  var first: page.Page = copy page_at(Fs.files["q/pages"], 0)
+  var first: page.Page = copy page_of(Fs.files["q/pages"], 0)
   page.set_total(edit first, 0)
   page.seal(edit first, 0)
   put_back(first, 0)
@@ -236,7 +236,7 @@ test "the page file's format stays as it is" {
     },
   )
 
-  expect page.total_in(copy page_at(Fs.files["q/pages"], 0)) == 2558925219
+  expect page.total_in(copy page_of(Fs.files["q/pages"], 0)) == 2558925219
   remove_total()
   expect crc.crc64(0, Fs.files["q/pages"]) == 14156968792181482986
 }

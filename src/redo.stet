@@ -31,7 +31,15 @@ spec fn end_of(entries: [MapEntry<Size, Page>], least: Int) -> Int {
   max(end_of(entries[..entries.size - 1], least), last.key + 1)
 }
 
+// The log has this record, and then the right checksum.
+spec fn spells(log: [u8], record: Record) -> Bool {
+  end = log.size - 4
+  end >= 0 and bytes.spells(log[..end], record) and log.load_le32(end) == crc.crc32c(0, log[..end])
+}
+
 pub fn encode(record: Record) -> List<u8> {
+  claim spells(result, record)
+
   var log = bytes.encode(record)
   log.put_le32(crc.crc32c(0, log))
   log
@@ -40,6 +48,11 @@ pub fn encode(record: Record) -> List<u8> {
 // The log is only ever replaced whole, so no crash can tear it. One that doesn't read back has been
 // damaged, and may hold a change that was reported as done.
 pub fn decode(log: [u8]) -> Record {
+  claim every record: Record {
+    if spells(log, record) { succeeds and identical(result, record) }
+  }
+
+  proof maps_go_by_entries()
   end = log.size - 4
   if end < 0 or log.load_le32(end) != crc.crc32c(0, log[..end]) {
     fail Damaged { problem: "the redo log fails its checksum" }

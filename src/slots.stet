@@ -40,6 +40,13 @@ pub spec fn hold(pages: [[u8]], heap: [Certificate]) -> Bool {
     and every position in 0..heap.size { stored_at(pages, position) == heap[position] }
 }
 
+// The heap that the pages have, with a stand-in wherever a slot can't be read.
+pub spec fn heap_in(pages: [[u8]], size: Size) -> [Certificate] {
+  range_list(0, size).map(position => {
+    stored_at(pages, position) else Certificate { name: "?", deadline: Moment.epoch() }
+  })
+}
+
 // The index and every other position are as they were.
 pub spec fn only_changed(pages: [[u8]], earlier: [[u8]], position: Size) -> Bool {
   layout.same_bucket_pages(pages, earlier) and every other: Size {
