@@ -75,6 +75,45 @@ pub proof fn replacing_repeats_nothing(
   }
 }
 
+// The name is queued exactly once, with this deadline and a count that's one higher than before.
+// No other certificate has come, gone or changed.
+pub spec fn is_retry(
+  before: [Certificate],
+  after: [Certificate],
+  name: Name,
+  deadline: Moment,
+) -> Bool {
+  opaque
+
+  times_queued(before, name) == 1
+    and times_queued(after, name) == 1
+    and (every was in before {
+      every now in after {
+        if was.name == name and now.name == name {
+          now.deadline == deadline and now.retries == was.retries + 1
+        }
+      }
+    })
+    and every other: Certificate {
+      other.name == name or after.count_of(other) == before.count_of(other)
+    }
+}
+
+pub proof fn replacing_is_retry(
+  before: [Certificate],
+  after: [Certificate],
+  position: Size,
+  changed: Certificate,
+) {
+  claim if has_no_repeats(before)
+      and position < before.size
+      and before[position].name == changed.name
+      and changed.retries == before[position].retries + 1
+      and is_permutation(after, before.with_item_at(position, changed)) {
+    is_retry(before, after, changed.name, changed.deadline)
+  }
+}
+
 // Returns the certificate as it is after one more failed attempt.
 pub fn Certificate.retried(self, deadline: Moment) -> Certificate {
   claim result.name == @name and result.deadline == deadline and result.retries == @retries + 1

@@ -10,6 +10,10 @@ import ./queue { Refusal }
 // There's no way round the redo log.
 claim never uses files except [files.read, io.make_folders, io.lock, pager.write_through]
 
+// Nor is there a way round the functions that are proved to leave a sound queue.
+claim never uses pager.write_through except [pager.open, queue.save]
+claim never uses queue.save except [queue.create, queue.change, queue.reschedule]
+
 // Keeps certificate renewal deadlines in the folder QUEUE, and prints each certificate as
 // NAME DEADLINE RETRIES. A time is 2027-03-01, 2027-03-01T09:30:00Z, or a wait such as +6h.
 data Options { folder: cli.File, command: Command }
@@ -66,16 +70,13 @@ fn run(folder: Path, command: Command) -> List<Certificate> {
     }
     :import_lines => {
       entries = read_entries()
-      queue.change(
-        folder,
-        renewals => for (name, deadline) in entries { _ = renewals.add(name, deadline) },
-      )
+      queue.change(folder, renewals => renewals.add_all(entries))
       []
     }
     :remove(name) => [queue.change(folder, renewals => renewals.remove(name))]
     :retry(name, time) => {
       deadline = read_time(time)
-      [queue.change(folder, renewals => renewals.retry(name, deadline))]
+      [queue.reschedule(folder, name, deadline)]
     }
     :show(name) => [queue.view(folder, renewals => renewals.get(name))]
     :next => if queue.view(folder, renewals => renewals.next()) is some(next) { [next] } else { [] }

@@ -38,19 +38,33 @@ pub spec fn Queue.is_sound(self) -> Bool {
   @is_stored() and is_ordered(@certificates) and has_no_repeats(@certificates)
 }
 
+spec fn header_in(pages: [[u8]]) -> Header? {
+  body = page_at(pages, layout.header_page)
+  if body.size == page.body_size { decode_header(body) } else { none }
+}
+
 // The certificates that these pages have, in the heap's order.
 pub spec fn certificates_in(pages: [[u8]]) -> [Certificate] {
-  header = decode_header(page_at(pages, layout.header_page)) else return []
+  opaque
+
+  header = header_in(pages) else return []
   slots.heap_in(pages, header.size)
 }
 
 // The pages have a heap that's in order, with no name twice, and an index that leads to each.
 pub spec fn is_queue(pages: [[u8]]) -> Bool {
+  opaque
+
   certificates = certificates_in(pages)
-  decode_header(page_at(pages, layout.header_page)) is some(header)
+  header_in(pages) is some(header)
     and is_stored(pages, header, certificates)
     and is_ordered(certificates)
     and has_no_repeats(certificates)
+}
+
+// Every outcome that a crash could have is such a queue.
+pub spec fn has_queue(disk: DiskModel) -> Bool {
+  every log in disk.logs { is_queue(recovered(disk.pages, log)) }
 }
 
 // The disk has behaved as its model says, so far.
@@ -74,32 +88,113 @@ Queue is heap.Source {
 pub type Refusal = no_queue | queue_exists | already_queued(Name) | not_queued(Name)
 
 // Makes an empty queue, and its folder if need be.
-pub fn create(folder: Path) {
+pub fn create(folder: Path, disk: ProofOnly<DiskModel> = placeholder()) {
+  // It never replaces anything.
+  claim if succeeds { Pager.commit returned _ }
+  claim before Storage.save_log(storage, record) {
+    pages = recovered(storage.disk.pages, record)
+    if storage.is_faithful {
+      disk.may_hold(pages)
+        or (disk.may_hold([]) and is_queue(pages) and certificates_in(pages).is_empty())
+    }
+  }
+
   io.make_folders(folder)
-  var pages = pager.open(folder)
+  var pages = pager.open(folder, disk)
   if pages.page_count > 0 { fail Refusal.queue_exists }
-  for _ in 0..layout.page_count(1) { pages.append() }
+  for _ in 0..layout.page_count(1) {
+    invariant if pages.is_faithful() { disk.may_hold([]) }
+
+    pages.append()
+  }
 
   var key = [u8(0); 16]
   key.copy_from(Random.bytes(16))
   header = Header { size: 0, index: Index { key, bucket_count: 1 } }
-  save(Queue { pager: pages, header, certificates: proof_only([]) })
+  queue = Queue { pager: pages, header, certificates: proof_only([]) }
+  prove queue.is_sound()
+  save(queue)
 }
 
 // Looks at the queue, while no other run can change it. Any edits are dropped.
 pub fn view<T: Owned, E>(folder: Path, look: fn(edit Queue) -> T fails E) -> T {
+  claim never uses Pager.commit
+
   var queue = open(folder)
   look(edit queue)
 }
 
 // Saves all the edits that `work` makes, or none of them if it fails.
-pub fn change<T: Owned, E>(folder: Path, work: fn(edit Queue) -> T fails E) -> T {
+pub fn change<T: Owned, E>(
+  folder: Path,
+  work: fn(edit Queue) -> T fails E,
+  disk: ProofOnly<DiskModel> = placeholder(),
+) -> T {
   claim if succeeds { Pager.commit returned _ }
 
-  var queue = open(folder)
+  // Whatever the command, and wherever it's cut off, what it leaves is still a queue.
+  claim before Storage.save_log(storage, record) {
+    if storage.is_faithful and has_queue(disk) { is_queue(recovered(storage.disk.pages, record)) }
+  }
+
+  var queue = open(folder, disk)
+  prove if queue.is_faithful() and has_queue(disk) { queue.is_sound() }
   outcome = work(edit queue)
+  prove if queue.is_faithful() and has_queue(disk) { queue.is_sound() }
   save(queue)
   outcome
+}
+
+// Makes a retry, as a change of its own. The claims are the spec's promise about a crash.
+//
+// Saving a log is the only step that changes what a crash can leave (see Storage). So it's enough
+// to say what each log would leave, and that covers any number of crashes during recovery too.
+pub fn reschedule(
+  folder: Path,
+  name: Name,
+  deadline: Moment,
+  disk: ProofOnly<DiskModel> = placeholder(),
+) -> Certificate {
+  claim before Storage.save_log(storage, record) {
+    pages = recovered(storage.disk.pages, record)
+    if storage.is_faithful and has_queue(disk) {
+      disk.may_hold(pages)
+        or (is_queue(pages) and is_rescheduled(certificates_in(pages), disk, name, deadline))
+    }
+  }
+
+  // It only succeeds once the new pair has been committed, which leaves no other outcome.
+  claim if succeeds { Pager.commit returned _ }
+  claim before Pager.commit(committed) {
+    if committed.is_faithful() and has_queue(disk) {
+      is_rescheduled(certificates_in(committed.pages), disk, name, deadline)
+    }
+  }
+
+  // This is `change` written out, so that the proof can follow it.
+  var queue = open(folder, disk)
+  prove if queue.is_faithful() and has_queue(disk) { queue.is_sound() }
+  retried = queue.retry(name, deadline)
+  prove if queue.is_faithful() and has_queue(disk) {
+    queue.is_sound() and is_rescheduled(queue.certificates, disk, name, deadline)
+  }
+
+  save(queue)
+  retried
+}
+
+// This is a queue that the disk may have held, after one more attempt at this name.
+spec fn is_rescheduled(
+  certificates: [Certificate],
+  disk: DiskModel,
+  name: Name,
+  deadline: Moment,
+) -> Bool {
+  opaque
+
+  any log in disk.logs {
+    certificate.is_retry(certificates_in(recovered(disk.pages, log)), certificates, name, deadline)
+  }
 }
 
 fn open(folder: Path, disk: ProofOnly<DiskModel> = placeholder()) -> Queue {
@@ -143,6 +238,13 @@ fn encode_header(header: Header) -> List<u8> {
 
 fn save(take queue: Queue) {
   claim if succeeds { Pager.commit returned _ }
+  claim before Pager.commit(committed) {
+    if committed.is_faithful() {
+      queue.is_faithful()
+        and if queue.is_sound() { certificates_in(committed.pages) == queue.certificates }
+    }
+  }
+
   claim before Storage.save_log(storage, record) {
     pages = recovered(storage.disk.pages, record)
     if storage.is_faithful {
@@ -204,6 +306,7 @@ pub fn Queue.get(edit self, name: Name) -> Certificate {
 }
 
 pub fn Queue.add(edit self, name: Name, deadline: Moment) -> Certificate {
+  claim if @is_faithful() { (old self).is_faithful() }
   claim if succeeds { result == Certificate { name, deadline, retries: 0 } }
   claim if succeeds and @is_faithful() and (old self).is_sound() {
     @is_sound() and is_permutation(@certificates, old @certificates + [result])
@@ -222,7 +325,29 @@ pub fn Queue.add(edit self, name: Name, deadline: Moment) -> Certificate {
   added
 }
 
+pub fn Queue.add_all(edit self, entries: [(Name, Moment)]) {
+  claim if @is_faithful() { (old self).is_faithful() }
+  claim if succeeds and @is_faithful() and (old self).is_sound() {
+    @is_sound() and is_permutation(@certificates, old @certificates + newly_queued(entries))
+  }
+
+  for done, (name, deadline) in entries {
+    invariant if @is_faithful() { (old self).is_faithful() }
+    invariant if @is_faithful() and (old self).is_sound() {
+      @is_sound()
+        and is_permutation(@certificates, old @certificates + newly_queued(entries[..done]))
+    }
+
+    _ = @add(name, deadline)
+  }
+}
+
+spec fn newly_queued(entries: [(Name, Moment)]) -> [Certificate] {
+  entries.map(((name, deadline)) => Certificate { name, deadline })
+}
+
 pub fn Queue.remove(edit self, name: Name) -> Certificate {
+  claim if @is_faithful() { (old self).is_faithful() }
   claim if succeeds { result.name == name }
   claim if succeeds and @is_faithful() and (old self).is_sound() {
     @is_sound() and is_permutation(@certificates + [result], old @certificates)
@@ -238,6 +363,7 @@ pub fn Queue.remove(edit self, name: Name) -> Certificate {
 
 // Records a failed attempt, and gives the certificate its new deadline.
 pub fn Queue.retry(edit self, name: Name, deadline: Moment) -> Certificate {
+  claim if @is_faithful() { (old self).is_faithful() }
   claim if succeeds { result.name == name and result.deadline == deadline }
   claim before heap.update(_, at, changed, _) {
     last Queue.locate returned found and at == found.0 and changed == found.1.retried(deadline)
@@ -251,11 +377,16 @@ pub fn Queue.retry(edit self, name: Name, deadline: Moment) -> Certificate {
     }
   }
 
+  claim if succeeds and @is_faithful() and (old self).is_sound() {
+    certificate.is_retry(old @certificates, @certificates, name, deadline)
+  }
+
   (position, current) = @locate(name)
   retried = current.retried(deadline)
   moves = heap.update(@header.size, position, retried, edit self)
   @make(moves)
   proof certificate.replacing_repeats_nothing(old @certificates, @certificates, position, retried)
+  proof certificate.replacing_is_retry(old @certificates, @certificates, position, retried)
   retried
 }
 
