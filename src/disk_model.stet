@@ -15,7 +15,7 @@ pub spec data DiskModel {
 // A function that takes a DiskModel is proved for every one, including the one that's really there.
 // The value can't affect what it does, so its callers just pass this.
 pub fn placeholder() -> ProofOnly<DiskModel> {
-  proof_only(DiskModel { logs: [], pages: [], after_sync: [] })
+  proof_only(DiskModel { logs: [none], pages: [], after_sync: [] })
 }
 
 // Stands for a page that may be old, new, torn or missing.

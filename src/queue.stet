@@ -272,6 +272,7 @@ fn save(take queue: Queue) {
 
 // Returns the certificate that's due soonest, and leaves it queued.
 pub fn Queue.next(edit self) -> Certificate? {
+  claim @certificates == old @certificates
   claim if succeeds and @is_faithful() and (old self).is_sound() {
     if result is some(first) {
       @certificates.has(first) and every other in @certificates { not other.comes_before(first) }
@@ -290,9 +291,21 @@ pub fn Queue.due(edit self, by: Moment) -> List<Certificate> {
 
 // This has to read most of the file anyway, so it makes sure that no page is out of date.
 pub fn Queue.list(edit self) -> List<Certificate> {
+  claim @certificates == old @certificates
+  claim if succeeds and @is_faithful() and (old self).is_sound() {
+    is_permutation(result, @certificates)
+      and every at in 1..result.size { not result[at].comes_before(result[at - 1]) }
+  }
+
   @pager.check()
   var all = List<Certificate>()
-  for position in 0..@header.size { all.push(slots.get(edit @pager, position)) }
+  for position in 0..@header.size {
+    invariant @only_read_since(old self)
+    invariant if @is_faithful() and @is_stored() { all == @certificates[..position] }
+
+    all.push(slots.get(edit @pager, position))
+  }
+
   all.sort_with((a, b) => a.comes_before(b))
   all
 }
