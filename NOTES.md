@@ -5,8 +5,9 @@
   can, or a disk that drops a write after syncing it. Here only `list` and `check` notice, since they
   read the whole file. The other commands read a few pages, and may answer from an outdated one or
   change it, though a change doesn't hide it from `check`. To catch it on every read would take a
-  tree of checksums, with a new file format and more writes for each change. Nothing notices if the
-  whole queue is put back as it once was, or if a log is deleted before its replay has begun.
+  tree of checksums, with a new file format and more writes for each change. An old log that's put
+  back is replayed, and leaves outdated pages too. Nothing notices if all the pages end up as they
+  once were together, as when the whole file is put back, or a log is deleted before its replay.
 - **How long can a certificate's name be?** The spec doesn't say, but pages have a fixed size. A
   name has room for 255 bytes, which holds any DNS name, serial number or fingerprint. A longer one
   is refused, and never cut short.

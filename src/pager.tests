@@ -134,6 +134,15 @@ test "a damaged page or log is reported" {
   expect marks() fails Damaged { .. }
 }
 
+test "a log that's put back after a later change is found by a check" {
+  strand_a_commit_in_the_log()
+  earlier = copy Fs.files["q/redo.log"]
+  Fs.free_bytes = 1_000_000
+  grow_and_mark(4)
+  Fs.files["q/redo.log"] = earlier
+  expect marks() fails Damaged { problem: "a page is out of date" }
+}
+
 test "a page file that's cut short is reported" {
   if each(true, false) { strand_a_commit_in_the_log() } else { start_with_two_pages() }
   size = each(0, page_size + 1)
