@@ -246,7 +246,6 @@ fn soonest_child<S: Source>(size: Size, position: Size, edit source: S) -> (Size
   var best: Size = first, soonest = source.read_slot(first)
   for child in first + 1..min(first + fanout, size) {
     invariant first <= best < child and best < min(first + fanout, size)
-    invariant source.only_read_since(old source)
     invariant every heap: List<Certificate> {
       if heap.size == size and source.holds(heap) {
         heap[best] == soonest

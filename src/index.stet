@@ -119,8 +119,6 @@ pub fn Index.add_bucket(edit self, edit pager: Pager) {
   }
 
   for done, moved in links {
-    invariant pager.follows(old pager)
-    invariant if pager.is_faithful() { layout.same_heap_pages(pager.pages, (old pager).pages) }
     invariant every link: Link {
       if pager.is_faithful() and (old self).has((old pager).pages, link) {
         @has(pager.pages, link) or links[done..].has(link)

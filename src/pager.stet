@@ -39,8 +39,7 @@ pub spec fn Pager.is_faithful(self) -> Bool {
   @storage.is_faithful
 }
 
-// The turn has no more pages than it had, and nothing has undone a read that went against the
-// model.
+// No page has been added since `earlier`, and if the disk is still faithful, it was then too.
 pub spec fn Pager.follows(self, earlier: Pager) -> Bool {
   @page_count == earlier.page_count and if @is_faithful() { earlier.is_faithful() }
 }
@@ -134,7 +133,7 @@ pub fn Pager.write(edit self, number: Size, at: Size, data: [u8]) {
   @pages = proof_only(recovered(@storage.disk.pages, @pending))
 }
 
-pub spec fn overwritten(body: [u8], at: Size, data: [u8]) -> [u8] {
+spec fn overwritten(body: [u8], at: Size, data: [u8]) -> [u8] {
   require at + data.size <= body.size
 
   body[..at] + data + body[at + data.size..]

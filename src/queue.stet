@@ -34,6 +34,7 @@ spec fn is_stored(pages: [[u8]], header: Header, certificates: [Certificate]) ->
 
 spec fn Queue.is_stored(self) -> Bool { is_stored(@pager.pages, @header, @certificates) }
 
+// The same as `is_queue`, for a queue that's open and whose header may not have been saved yet.
 pub spec fn Queue.is_sound(self) -> Bool {
   @is_stored() and is_ordered(@certificates) and has_no_repeats(@certificates)
 }
@@ -102,18 +103,12 @@ pub fn create(folder: Path, disk: ProofOnly<DiskModel> = placeholder()) {
   io.make_folders(folder)
   var pages = pager.open(folder, disk)
   if pages.page_count > 0 { fail Refusal.queue_exists }
-  for _ in 0..layout.page_count(1) {
-    invariant if pages.is_faithful() { disk.may_hold([]) }
-
-    pages.append()
-  }
+  for _ in 0..layout.page_count(1) { pages.append() }
 
   var key = [u8(0); 16]
   key.copy_from(Random.bytes(16))
   header = Header { size: 0, index: Index { key, bucket_count: 1 } }
-  queue = Queue { pager: pages, header, certificates: proof_only([]) }
-  prove queue.is_sound()
-  save(queue)
+  save(Queue { pager: pages, header, certificates: proof_only([]) })
 }
 
 // Looks at the queue, while no other run can change it. Any edits are dropped.
@@ -138,8 +133,9 @@ pub fn change<T: Owned, E>(
   }
 
   var queue = open(folder, disk)
-  prove if queue.is_faithful() and has_queue(disk) { queue.is_sound() }
   outcome = work(edit queue)
+
+  // This is what each command's work has to prove, including any that's added later.
   prove if queue.is_faithful() and has_queue(disk) { queue.is_sound() }
   save(queue)
   outcome
@@ -173,12 +169,7 @@ pub fn reschedule(
 
   // This is `change` written out, so that the proof can follow it.
   var queue = open(folder, disk)
-  prove if queue.is_faithful() and has_queue(disk) { queue.is_sound() }
   retried = queue.retry(name, deadline)
-  prove if queue.is_faithful() and has_queue(disk) {
-    queue.is_sound() and is_rescheduled(queue.certificates, disk, name, deadline)
-  }
-
   save(queue)
   retried
 }
@@ -300,7 +291,6 @@ pub fn Queue.list(edit self) -> List<Certificate> {
   @pager.check()
   var all = List<Certificate>()
   for position in 0..@header.size {
-    invariant @only_read_since(old self)
     invariant if @is_faithful() and @is_stored() { all == @certificates[..position] }
 
     all.push(slots.get(edit @pager, position))
@@ -445,7 +435,6 @@ fn Queue.find(edit self, name: Name) -> (Size, Certificate)? {
 
   candidates = @header.index.candidates(edit @pager, name)
   for done, position in candidates {
-    invariant @only_read_since(old self)
     invariant if @is_faithful() and @is_stored() {
       every tried in candidates[..done] {
         tried < @header.size and @certificates[tried].name != name
@@ -523,7 +512,6 @@ fn Queue.make(edit self, moves: [Move]) {
   claim if succeeds and @is_faithful() and (old self).is_stored() { @is_stored() }
 
   for done, move in moves {
-    invariant if @is_faithful() { (old self).is_faithful() }
     invariant @certificates == after_moves(old @certificates, moves[..done])
     invariant if @is_faithful() and (old self).is_stored() { @is_stored() }
 

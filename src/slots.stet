@@ -9,7 +9,7 @@ import ./disk_model { page_at }
 import ./heap { fanout }
 import ./layout
 import ./page { Damaged, body_size }
-import ./pager { Pager, overwritten }
+import ./pager { Pager }
 
 const retries_at = 8
 const name_size_at = 16
@@ -100,18 +100,8 @@ fn store(edit pager: Pager, position: Size, slot: [u8; slot_size]) {
         == if other == position { decode(slot) } else { stored_at(earlier, other) }
     } by {
       layout.nothing_overlaps(position, other, 0)
-      slots_are_apart(earlier[place.page], place.slot, layout.place_of(other).slot, slot)
-      unfold stored_at(pager.pages, other)
-      unfold stored_at(earlier, other)
     }
   }
-}
-
-proof fn slots_are_apart(body: [u8], slot: Int, other: Int, written: [u8]) {
-  require body.size == body_size and written.size == slot_size
-  require 0 <= slot < fanout and 0 <= other < fanout
-  claim slot_in(overwritten(body, slot * slot_size, written), other)
-    == if other == slot { written } else { slot_in(body, other) }
 }
 
 // Changes to the index or the header, and new pages, leave the heap as it was.
