@@ -1,13 +1,14 @@
 # Notes
 
 ## Open questions about the spec
-- **Must every command notice an outdated page?** No crash leaves one, but restoring part of a backup
-  can, or a disk that drops a write after syncing it. Here only `list` and `check` notice, since they
-  read the whole file. The other commands read a few pages, and may answer from an outdated one or
-  change it, though a change doesn't hide it from `check`. To catch it on every read would take a
-  tree of checksums, with a new file format and more writes for each change. An old log that's put
-  back is replayed, and leaves outdated pages too. Nothing notices if all the pages end up as they
-  once were together, as when the whole file is put back, or a log is deleted before its replay.
+- **Must every command notice an outdated page?** No crash leaves one, but restoring part of a
+  backup can, or a disk that drops a write after syncing it. Here only `list` and `check` notice,
+  since they read the whole file. The other commands read a few pages, and may answer from an
+  outdated one or change it, though a change doesn't hide it from `check`. To catch it on every read
+  would take a tree of checksums, with a new file format and more writes for each change. An old log
+  that's put back is replayed, and leaves outdated pages too. Nothing notices if all the pages end
+  up as they once were together, as when the whole file is put back, or a log is deleted before its
+  replay.
 - **How long can a certificate's name be?** The spec doesn't say, but pages have a fixed size. A
   name has room for 255 bytes, which holds any DNS name, serial number or fingerprint. A longer one
   is refused, and never cut short.
@@ -36,8 +37,8 @@
 - A deadline may be in the past. It's kept to the microsecond, in the years 0 to 9999.
 - `next` prints the soonest certificate even if it isn't due yet. With nothing to print, `next`,
   `due` and `list` still exit with 0.
-- If a change reaches the log but the page file can't be written, as on a full disk, it's still done.
-  Each command warns of that, and reads from the log, until one can finish the replay.
+- If a change reaches the log but the page file can't be written, as on a full disk, it's still
+  done. Each command warns of that, and reads from the log, until one can finish the replay.
 - The page file never shrinks. Later certificates reuse the room.
 - A queue that was last changed before outdated pages were caught isn't checked for them. Its next
   change reads the whole file once, and from then on it is.

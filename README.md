@@ -67,14 +67,15 @@ and 730 MB of memory.
 ## What's proved, and what's tested
 **Proved, on a model of the disk** (src/disk_model.stet):
 - If a reschedule is killed or loses power at any step, or any number of recoveries do, the files
-  hold either the queue as it was, or that queue with the new deadline and a count that's one higher.
-  The certificate is there exactly once, and no other has changed (`reschedule` in src/queue.stet).
+  hold either the queue as it was, or that queue with the new deadline and a count that's one
+  higher. The certificate is there exactly once, and no other has changed (`reschedule` in
+  src/queue.stet).
 - Every other change leaves all of its pages or none, too. A change only succeeds once its pages are
   all that a crash can leave, and the next command that opens the queue sees them.
 - `init` makes an empty queue, and only where there was none. After every command, cut off or not,
   the heap is in order, no name is in it twice, and the index leads to every certificate.
-- An add, import or removal adds or takes out just the certificates that it was given. A name is
-  only refused as already queued, or as not queued, if that's so.
+- An add, import or removal adds or takes out just the certificates that it was given. Looking a
+  name up finds it exactly when it's queued.
 - No queued certificate comes before the one that `next` picks. `list` finds each one once, in
   order, and `show` finds the one that was named.
 
@@ -82,31 +83,32 @@ and 730 MB of memory.
 - The earlier deadline comes first, and names settle every tie.
 - The page file is only written after the log has been saved durably, and the log is only removed
   after those writes have been synced. No other code writes to the queue's files.
-- The log or the page file is only taken to be absent when the system says that it's missing.
+- Opening the log or the page file only finds none when the system says that it's missing.
 - A slot, the header and the log each read back as they were written.
 
 **Where the proofs stop:**
 - The model assumes that a log is replaced whole, that a write can tear its own page but no other,
   that a sync which succeeds is durable, and that reads give what was written. It assumes that the
-  queue was undamaged, and that the lock keeps other runs out. The few lines in src/storage.stet that
-  keep the model in step with the real calls are taken on trust.
+  queue was undamaged, and that the lock keeps other runs out. The few lines in src/storage.stet
+  that keep the model in step with the real calls are taken on trust.
 - They say that a command which succeeds is right, and not that it succeeds. That recovery finishes,
   and that a sound queue isn't reported as damaged, are only tested.
 - They leave out the checksums, and end at the engine's answers, before anything is printed.
 
 **Only tested:**
-- Recovery on a fuller imitation of a disk. Simulations try kills, power cuts, torn writes and failed
-  syncs during each kind of change, and again during recovery. test/kill.py kills the real program.
+- Recovery on a fuller imitation of a disk. Simulations try kills, power cuts, torn writes and
+  failed syncs during each kind of change, and again during recovery. test/kill.py kills the real
+  program.
 - That each command hands the engine the right request, and what it prints, with its exit code and
-  any warning. Which certificates `due` finds, and that the index keeps no leftover links. The answers
-  are compared with a simple model, and with `sort` on 100,000 certificates.
+  any warning. Which certificates `due` finds, and that the index keeps no leftover links. The
+  answers are compared with a simple model, and with `sort` on 100,000 certificates.
 - That damaged pages and logs are reported, and outdated pages by `list` and `check`.
 - Commands that run at the same time, and reading names and times.
 
 **Checked at run time:**
 - The checksum of the log, and of each page that's read.
 - In `list` and `check` alone, that no page is out of date. Any other command may take a page that
-  has gone back to an earlier version for your data. Nothing notices a whole queue that has gone back.
-  Like a checksum, the total has 32 bits, so it misses about one case in four billion.
+  has gone back to an earlier version for your data. Nothing notices a whole queue that has gone
+  back. Like a checksum, the total has 32 bits, so it misses about one case in four billion.
 - That no bucket of the index overflows. The hash has a random key, so the odds of that are under
   1 in 10^24 for a bucket, and it would stop the command before it saved anything.
