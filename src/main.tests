@@ -190,6 +190,25 @@ test "each command warns while a change is only in the log" with scenarios {
   })
 }
 
+test "a log from an earlier backup is refused, and costs no certificate" with scenarios {
+  with_full_queue(() => {
+    scenarios.main_host().edit_disk(disk => disk.max_file_size = 10 * 4096)
+    expect run_command("q add new 2000-01-01").exit_code == 0
+    log = scenarios.read_file_bytes("q/redo.log") else panic("the page file couldn't grow")
+    scenarios.main_host().edit_disk(disk => disk.max_file_size = 1 << 30)
+    _ = output_of("import", List.filled_by(100, number => "later{number} 2030-01-01\n").join(""))
+    before = output_of("list")
+
+    scenarios.write_file("q/redo.log", log)
+    for command in ["next", "check", "init", "retry c0 +1h"] {
+      expect_error("q {command}", 4, "the queue is damaged: the redo log is for another page file")
+    }
+
+    scenarios.main_host().edit_disk(disk => { _ = disk.files.swap_remove("q/redo.log") })
+    expect output_of("list") == before
+  })
+}
+
 table Change   | arguments: Str | input: Str = "" {
   retry_later  | "q retry c0 2200-01-01"
   retry_sooner | "q retry c45 2000-01-01"
