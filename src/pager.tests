@@ -143,6 +143,49 @@ test "a log that's put back after a later change is found by a check" {
   expect marks() fails Damaged { problem: "a page is out of date" }
 }
 
+// A change to a copy of any earlier version of the page file. Version 0 has no pages.
+data Edit { version: u8, page: u8, grows: Bool }
+type Edits = List<Edit> where it.size <= 6
+
+// `log` turned version `from` into this one.
+data Version { file: List<u8> = [], marks: List<u8> = [], from: Size = 0, log: List<u8> = [] }
+
+fn versions_after(edits: Edits) -> List<Version> {
+  io.make_folders("q")
+  var versions: List<Version> = [Version {}]
+  for edited in edits {
+    from = Int(edited.version) % versions.size
+    if from == 0 { io.remove("q/pages") } else { io.save("q/pages", versions[from].file) }
+    var pager = open("q")
+    if from == 0 or edited.grows { pager.append() }
+    pager.write(Int(edited.page) % pager.page_count, 0, [u8(versions.size)])
+    Fs.denied = ["q/pages"]  // This keeps the log from being trimmed.
+    pager.commit()
+    Fs.denied = []
+    log = io.read("q/redo.log")
+    replayed = marks()
+    versions.push(Version { file: io.read("q/pages"), marks: replayed, from, log })
+  }
+
+  versions
+}
+
+test "a log is replayed on the pages that it came from or led to, and no others" (edits: Edits) {
+  versions = versions_after(edits)
+  for logged in 1..versions.size {
+    for found, version in versions {
+      io.save("q/pages", version.file)
+      io.save("q/redo.log", versions[logged].log)
+      if found == logged or found == versions[logged].from {
+        expect marks() == versions[logged].marks
+      } else {
+        expect open("q") fails Damaged { .. }
+        expect io.read("q/pages") == version.file and io.read("q/redo.log") == versions[logged].log
+      }
+    }
+  }
+}
+
 test "a page file that's cut short is reported" {
   if each(true, false) { strand_a_commit_in_the_log() } else { start_with_two_pages() }
   size = each(0, page_size + 1)
