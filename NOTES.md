@@ -5,10 +5,10 @@
   backup can, or a disk that drops a write after syncing it. Here only `list` and `check` notice,
   since they read the whole file. The other commands read a few pages, and may answer from an
   outdated one or change it, though a change doesn't hide it from `check`. To catch it on every read
-  would take a tree of checksums, with a new file format and more writes for each change. An old log
-  that's put back is replayed, and leaves outdated pages too. Nothing notices if all the pages end
-  up as they once were together, as when the whole file is put back, or a log is deleted before its
-  replay.
+  would take a tree of checksums, with a new file format and more writes for each change. A log
+  that's deleted partway through its replay leaves outdated pages too. Nothing notices if all the
+  pages end up as they once were together, as when the whole file is put back, or a log is deleted
+  before its replay.
 - **How long can a certificate's name be?** The spec doesn't say, but pages have a fixed size. A
   name has room for 255 bytes, which holds any DNS name, serial number or fingerprint. A longer one
   is refused, and never cut short.
@@ -29,6 +29,8 @@
 7. A damaged page or log is reported, and never taken for my data. If a page has instead gone back
    to what it once held, whole and with its old checksum, `list` and `check` report it. The open
    question about that says where this stops.
+8. A log is only replayed on the page file that its change was made from. Beside any other, it's
+   reported, and neither file is touched.
 
 ## Other rules that a user would notice
 - Only `init` makes a queue, so a mistyped folder is an error, and never an empty queue.
@@ -42,5 +44,8 @@
 - The page file never shrinks. Later certificates reuse the room.
 - A queue that was last changed before outdated pages were caught isn't checked for them. Its next
   change reads the whole file once, and from then on it is.
-- Damage is reported, and not repaired. To back a queue up, copy its whole folder while no command
-  is running.
+- Rule 8 goes by page 0. If that page is damaged too, or the log was written before logs named their
+  page file, the log is replayed. A build from before then can't read today's logs, so run `check`
+  before you go back to one.
+- Damage is reported, and not repaired. To back a queue up or restore it, copy its whole folder to a
+  new one while no command is running. Copying over an old folder can leave that one's log behind.

@@ -58,7 +58,9 @@ take turns.
   commands don't (NOTES.md).
 - **The redo log,** `redo.log`, holds the new contents of each page that a change touches. It's
   saved first, then the pages are written and synced, and then it's trimmed, by removing it. The
-  next command replays a log that a crash left behind, so never delete one (src/pager.stet).
+  next command replays a log that a crash left behind, so never delete one (src/pager.stet). The
+  exception is a log that's reported as being for another page file, as after copying a backup over
+  an old folder. Move that one away, and run `check`.
 
 With a million certificates, the file took 326 MB. `add`, `retry`, `remove` and `next` took 1 to
 3 ms, though a change waits for four syncs, which depend on the disk. Importing them all took 1.3 s
@@ -102,11 +104,13 @@ and 730 MB of memory.
 - That each command hands the engine the right request, and what it prints, with its exit code and
   any warning. Which certificates `due` finds, and that the index keeps no leftover links. The
   answers are compared with a simple model, and with `sort` on 100,000 certificates.
-- That damaged pages and logs are reported, and outdated pages by `list` and `check`.
+- That damaged pages and logs are reported, as is a log for another page file, and outdated pages by
+  `list` and `check`.
 - Commands that run at the same time, and reading names and times.
 
 **Checked at run time:**
 - The checksum of the log, and of each page that's read.
+- That a log goes with the page file, by the checksum of page 0.
 - In `list` and `check` alone, that no page is out of date. Any other command may take a page that
   has gone back to an earlier version for your data. Nothing notices a whole queue that has gone
   back. Like a checksum, the total has 32 bits, so it misses about one case in four billion.

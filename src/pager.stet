@@ -7,7 +7,7 @@ import io
 import ./disk_model { DiskModel, body_of, has_no_garbage, page_at, placeholder, recovered }
 import ./page { Damaged, Page, body_size, page_size }
 import ./redo
-import ./storage { Storage, log_path, pages_path }
+import ./storage { Storage, log_path }
 
 const max_cached_pages = 1024
 
@@ -69,7 +69,8 @@ pub fn open(folder: Path, disk: ProofOnly<DiskModel> = placeholder()) -> Pager {
     fail Damaged { problem: "the page file has been cut short" }
   }
 
-  pending = unfinished else redo.Record { old_page_count: size / page_size, pages: Map() }
+  pending = unfinished
+    else redo.Record { old_page_count: size / page_size, pages: Map(), earlier_seals: [] }
   var page_count = pending.old_page_count
   for number, _ in pending.pages { page_count = max(page_count, number + 1) }
   prove if storage.is_faithful { pages == recovered(storage.disk.pages, pending) }
@@ -93,11 +94,6 @@ fn recover(edit storage: Storage) -> redo.Record? {
   record = try storage.read_log()
   prove if storage.is_faithful {
     (old storage).disk.may_hold(recovered(storage.disk.pages, record))
-  }
-
-  size = io.stat(pages_path(storage.folder))?.size else 0
-  if size / page_size < record.old_page_count {
-    fail Damaged { problem: "the page file has been cut short" }
   }
 
   // The log is saved again, because a log that can be read may not have reached the disk.
@@ -221,6 +217,7 @@ fn Pager.seal(edit self) {
   claim @only_read_since(old self)
 
   @stage(0)
+  if edit @pending.earlier_seals is some(seals) { seals.push(page.seal_of(@pending.pages[0])) }
   var total = page.total_in(@pending.pages[0]) else @add_up_seals()
   for number, edit changed in @pending.pages {
     if number == 0 { continue }

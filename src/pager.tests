@@ -106,6 +106,44 @@ test "a commit after a failed recovery keeps the change that was in the log" {
   expect marks() == [4, 2, 3]
 }
 
+test "a commit may fail on top of one that's unfinished, and then the power" {
+  set_time_limit(120s)
+  start_with_two_pages()
+  Fs.failing_changes = [each(0..=16)]
+  was_done = try_third_commit()
+
+  Fs.failing_changes = [0]  // This stops any recovery.
+  var pager = open("q")
+  seen = pager.page_count
+  expect seen == 3 or not was_done
+  for number in 0..seen { pager.write(number, 0, [4]) }
+  Fs.failing_changes = [each(0..=16)]
+  is_done = {
+    pager.commit()
+    true
+  } catch _ {
+    false
+  }
+
+  Fs.failing_changes = []
+  Disk.restart(each(0..5))
+
+  found = marks()
+  if is_done or found[0] == 4 {
+    expect found == List.filled(seen, u8(4))
+  } else {
+    expect_old_or_new(was_done)
+  }
+}
+
+test "a log from before logs named their page file is still replayed" {
+  strand_a_commit_in_the_log()
+  Fs.free_bytes = 1_000_000
+  record = redo.decode(io.read("q/redo.log"))
+  io.save("q/redo.log", redo.encode(redo.Record { ..record, earlier_seals: none }))
+  expect marks() == [2, 2, 3]
+}
+
 test "a log or a page file that can't be opened isn't taken to be missing" {
   if each(true, false) { strand_a_commit_in_the_log() } else { start_with_two_pages() }
   Fs.denied = [each("q/redo.log", "q/pages")]
@@ -134,13 +172,13 @@ test "a damaged page or log is reported" {
   expect marks() fails Damaged { .. }
 }
 
-test "a log that's put back after a later change is found by a check" {
+test "a log that's put back after a later change is refused" {
   strand_a_commit_in_the_log()
   earlier = copy Fs.files["q/redo.log"]
   Fs.free_bytes = 1_000_000
   grow_and_mark(4)
   Fs.files["q/redo.log"] = earlier
-  expect marks() fails Damaged { problem: "a page is out of date" }
+  expect marks() fails Damaged { problem: "the redo log is for another page file" }
 }
 
 // A change to a copy of any earlier version of the page file. Version 0 has no pages.

@@ -8,9 +8,20 @@ import ./page { Damaged, Page }
 pub data Record {
   old_page_count: Size,    // how many pages the file had before the change
   pages: Map<Size, Page>,  // each page that was changed or added, by its number
+
+  // The checksums that page 0 had before each change in this record. They cover the total of the
+  // other pages', so they tell one version of the file from another. Older logs don't have them.
+  earlier_seals: List<u32>? = none,
 }
 
 Record is Bytes { is_saved = true }
+
+// Returns whether a crash could have left this as page 0 of the record's own file.
+pub fn Record.goes_with(self, first: Page) -> Bool {
+  earlier = @earlier_seals else return true
+  is_torn = not page.is_intact(first, 0)
+  is_torn or earlier.has(page.seal_of(first)) or @pages.get(0) == first
+}
 
 // The number of pages that the file has after the change.
 pub spec fn pages_after(record: Record) -> Int {

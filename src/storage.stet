@@ -5,7 +5,7 @@
 // the claims cover both.
 import io
 import ./disk_model { DiskModel, body_of, has_no_garbage, page_at, recovered }
-import ./page { Page, page_size }
+import ./page { Damaged, Page, page_size }
 import ./redo { Record }
 
 // The folder is locked for as long as this lasts.
@@ -37,12 +37,14 @@ pub fn Storage.new(folder: Path, disk: ProofOnly<DiskModel>) -> Storage {
   Storage { folder, lock: io.lock("{folder}/"), disk, is_faithful: proof_only(is_undamaged) }
 }
 
+// It fails if there's a log that doesn't go with the page file.
 pub fn Storage.read_log(edit self) -> Record? {
   claim if succeeds and result is none { io.read failed io.Error { reason: :missing, .. } }
   claim identical(@disk, old @disk)
   claim if succeeds and @is_faithful { @disk.may_hold(recovered(@disk.pages, result)) }
 
   found = read_record(log_path(@folder))
+  if found is some(record) { check_goes_with(record, open_if_there(pages_path(@folder))) }
   @is_faithful = proof_only(@is_faithful and any log in @disk.logs { identical(log, found) })
   found
 }
@@ -50,6 +52,17 @@ pub fn Storage.read_log(edit self) -> Record? {
 fn read_record(path: Path) -> Record? {
   log = io.read(path) catch io.Error { reason: :missing, .. } { return none }
   redo.decode(log)
+}
+
+// Replaying a record on any file but its own would cut that short, and mix their pages.
+fn check_goes_with(record: Record, file: io.File?) {
+  if (file?.size() else 0) / page_size < record.old_page_count {
+    fail Damaged { problem: "the page file has been cut short" }
+  }
+
+  if file?.read_exact(0, page_size) is some(first) and not record.goes_with(first) {
+    fail Damaged { problem: "the redo log is for another page file" }
+  }
 }
 
 // Returns the page file's size in bytes, or none if there's no such file.
