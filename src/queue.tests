@@ -118,6 +118,22 @@ test "a change that fails halfway saves nothing" {
   expect_same(Model {})
 }
 
+test "a backup that's moved into place during a change loses nothing" {
+  create("q")
+  add_many(100)
+  io.rename("q", "backup")
+  create("q")
+
+  expect change("q", queue => {
+    _ = queue.add("a", Moment.epoch())
+    io.rename("q", "old")
+    io.rename("backup", "q")
+  }) fails pager.Unconfirmed { .. }
+
+  io.remove("q/redo.log")
+  expect view("q", queue => queue.list()).size == 100
+}
+
 test "a queue has to be made, and only once" {
   expect view("q", queue => queue.next()) fails :no_queue
   io.make_folders("q")
