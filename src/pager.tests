@@ -224,6 +224,34 @@ test "a log is replayed on the pages that it came from or led to, and no others"
   }
 }
 
+test "a commit writes to the pages that it read, and no others" (edits: Edits, moves_folder: Bool) {
+  versions = versions_after(edits)
+  for opened in 1..versions.size {
+    for found, replacement in versions {
+      io.remove("q/redo.log")
+      io.save("q/pages", versions[opened].file)
+      var pager = open("q"), changed = copy versions[opened].marks
+      pager.write(0, 0, [99])
+      changed[0] = 99
+
+      if moves_folder {
+        io.rename("q", "old-{opened}-{found}")
+        io.make_folders("q")
+      }
+
+      io.save("q/pages", replacement.file)
+      if found == opened {
+        pager.commit()
+        expect marks() == changed
+      } else {
+        expect pager.commit() fails Unconfirmed { .. }
+        expect open("q") fails Damaged { .. }
+        expect io.read("q/pages") == replacement.file
+      }
+    }
+  }
+}
+
 test "a page file that's cut short is reported" {
   if each(true, false) { strand_a_commit_in_the_log() } else { start_with_two_pages() }
   size = each(0, page_size + 1)

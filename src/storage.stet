@@ -114,6 +114,11 @@ pub fn Storage.cut(edit self, count: Size) {
   claim before io.File.resize(_, size) { size == count * page_size }
   claim if succeeds { io.File.resize returned _ }
 
+  // The lock doesn't keep the file from being replaced, so it's the one that's open that counts.
+  claim before io.File.resize(file, _) {
+    last check_goes_with(_, checked) returned _ and checked?.handle == file.handle
+  }
+
   @disk = proof_only(@disk.cutting(count))
   file = io.open_to_write(pages_path(@folder))
   file.resize(count * page_size)
