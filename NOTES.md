@@ -29,7 +29,7 @@
 7. A damaged page or log is reported, and never taken for my data. If a page has instead gone back
    to what it once held, whole and with its old checksum, `list` and `check` report it. The open
    question about that says where this stops.
-8. A log is only replayed on the page file that its change was made from. Beside any other, it's
+8. A change is only written to the page file that it was made from. A log that's beside any other is
    reported, and neither file is touched.
 
 ## Other rules that a user would notice
@@ -47,5 +47,8 @@
 - Rule 8 goes by page 0. If that page is damaged too, or the log was written before logs named their
   page file, the log is replayed. A build from before then can't read today's logs, so run `check`
   before you go back to one.
+- If another folder or page file is moved into place during a change, the command exits with 5. It
+  leaves the new pages alone, but may leave its log there, in place of any that came with them.
+  Nothing guards against copying over `pages` while a command is running.
 - Damage is reported, and not repaired. To back a queue up or restore it, copy its whole folder to a
   new one while no command is running. Copying over an old folder can leave that one's log behind.

@@ -43,7 +43,7 @@ in UTC), an RFC 3339 time, or a wait from now, such as `+6h` or `+30d`.
 | 2 | The command line or the input is wrong |
 | 3 | A file couldn't be read, or the folder couldn't be made or locked |
 | 4 | The queue is damaged |
-| 5 | The disk failed or was full, and the change may or may not have been saved |
+| 5 | The disk failed or was full, or the queue was replaced, and the change may or may not have been saved |
 | 6 | It's done, but the output was lost |
 
 Codes 1 to 4 change no certificate. After a kill or a 5, look with `show` before you repeat a
@@ -110,7 +110,8 @@ and 730 MB of memory.
 
 **Checked at run time:**
 - The checksum of the log, and of each page that's read.
-- That a log goes with the page file, by the checksum of page 0.
+- That a log goes with the page file, by the checksum of page 0, before it's read from or written
+  to that file.
 - In `list` and `check` alone, that no page is out of date. Any other command may take a page that
   has gone back to an earlier version for your data. Nothing notices a whole queue that has gone
   back. Like a checksum, the total has 32 bits, so it misses about one case in four billion.

@@ -7,11 +7,12 @@ import io
 import ./disk_model { DiskModel, body_of, has_no_garbage, page_at, placeholder, recovered }
 import ./page { Damaged, Page, body_size, page_size }
 import ./redo
-import ./storage { Storage, log_path }
+import ./storage { Storage, log_path, pages_path }
 
 const max_cached_pages = 1024
 
-// Saving the log failed, which can happen even after it has taken effect.
+// Saving the log failed, which can happen even after it has taken effect, or the page file was
+// replaced during the change.
 pub data Unconfirmed { cause: io.Error }
 
 // One turn at the folder. Other runs wait until it's committed or dropped.
@@ -101,6 +102,7 @@ fn recover(edit storage: Storage) -> redo.Record? {
     match e {
       Unconfirmed(failure) => warn_of_unfinished(failure.cause)
       io.Error(cause) => warn_of_unfinished(cause)
+      Damaged(damage) => fail damage
     }
 
     return record
@@ -242,8 +244,14 @@ pub fn Pager.commit(take self) {
 
   @seal()
 
-  // Once the log has it, the change is done, even if the page file has to catch up later.
-  write_through(edit @storage, @pending) catch io.Error(cause) { warn_of_unfinished(cause) }
+  write_through(edit @storage, @pending) catch e {
+    match e {
+      // Once the log has it, the change is done, even if the page file has to catch up later.
+      io.Error(cause) => warn_of_unfinished(cause)
+      Unconfirmed(failure) => fail failure
+      Damaged(_) => fail Unconfirmed { cause: io.error(pages_path(@storage.folder), :changed) }
+    }
+  }
 }
 
 fn write_through(edit storage: Storage, record: redo.Record) {
@@ -251,7 +259,7 @@ fn write_through(edit storage: Storage, record: redo.Record) {
 
   // Once the log is saved, a crash can only leave the changed pages. Until then it may leave those
   // or whatever it could before.
-  claim if succeeds or fails io.Error(_) { storage.disk.must_hold(changed) }
+  claim if not fails Unconfirmed(_) { storage.disk.must_hold(changed) }
   claim if fails Unconfirmed(_) {
     identical(storage.disk, (old storage).disk.replacing_log(record))
   }
@@ -288,6 +296,7 @@ fn write_through(edit storage: Storage, record: redo.Record) {
   }
 
   claim never uses files except [
+    files.read,
     io.save,
     io.open_to_write,
     io.File.resize,
@@ -300,7 +309,7 @@ fn write_through(edit storage: Storage, record: redo.Record) {
 
   // Pages that an earlier try added are cut off first. If that try's sync failed, writing over
   // them may never save them.
-  storage.cut(record.old_page_count)
+  storage.cut(record)
   for number, contents in record.pages {
     invariant storage.folder == (old storage).folder
     invariant storage.is_faithful == (old storage).is_faithful

@@ -148,7 +148,7 @@ test "a change to one of 3,000 certificates reads only a few of the 256 pages" {
   expect Fs.files["q/pages"].size == 256 * page.page_size
   reads = Disk.read_at.calls.size
   _ = change("q", queue => queue.retry("c0", Moment.from_seconds(5000)))
-  expect 0 < Disk.read_at.calls.size - reads <= 9  // the header, and two for each level
+  expect 0 < Disk.read_at.calls.size - reads <= 10  // the header twice, and two for each level
 }
 
 table Flaw     | problem: Str {

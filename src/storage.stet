@@ -55,7 +55,7 @@ fn read_record(path: Path) -> Record? {
 }
 
 // Replaying a record on any file but its own would cut that short, and mix their pages.
-fn check_goes_with(record: Record, file: io.File?) {
+fn check_goes_with(record: Record, file: read io.File?) {
   if (file?.size() else 0) / page_size < record.old_page_count {
     fail Damaged { problem: "the page file has been cut short" }
   }
@@ -107,20 +107,24 @@ pub fn Storage.save_log(edit self, record: Record) {
   @disk = proof_only(@disk.log_saved(record))
 }
 
-// Opens the page file for writing, and cuts it to this many pages.
-pub fn Storage.cut(edit self, count: Size) {
-  proved require every log in @disk.logs { log is some(record) and record.old_page_count <= count }
+// Opens the page file for writing, and cuts it to the size that it had before this change.
+pub fn Storage.cut(edit self, change: Record) {
+  proved require every log in @disk.logs { identical(log, some(change)) }
   claim before io.open_to_write(path, _, _) { path == pages_path(old @folder) }
-  claim before io.File.resize(_, size) { size == count * page_size }
+  claim before io.File.resize(_, size) { size == change.old_page_count * page_size }
   claim if succeeds { io.File.resize returned _ }
 
   // The lock doesn't keep the file from being replaced, so it's the one that's open that counts.
   claim before io.File.resize(file, _) {
-    last check_goes_with(_, checked) returned _ and checked?.handle == file.handle
+    last check_goes_with(record, checked) returned _
+      and identical(record, change)
+      and checked?.handle == file.handle
   }
 
+  count = change.old_page_count
   @disk = proof_only(@disk.cutting(count))
   file = io.open_to_write(pages_path(@folder))
+  check_goes_with(change, file)
   file.resize(count * page_size)
   @writer = file
   @disk = proof_only(@disk.cut(count))
