@@ -71,6 +71,13 @@ test "an import queues every line or none" with scenarios {
   })
 }
 
+test "a byte-order mark from a second file isn't part of a name" with scenarios {
+  with_queue(() => {
+    _ = output_of("import", "\u{feff}d 2026-01-01\r\n\u{feff}e 2026-02-01\r\n")
+    expect output_of("retry e 2026-03-01") == "e 2026-03-01T00:00:00Z 1\n"
+  })
+}
+
 test "a request that's refused changes nothing" with scenarios {
   with_queue(() => {
     before = scenarios.read_file_bytes("q/pages")
