@@ -78,6 +78,33 @@ test "a byte-order mark from a second file isn't part of a name" with scenarios 
   })
 }
 
+type Line = entry | indented_entry | blank
+data ImportFile { has_mark: Bool, has_crlf: Bool, lines: List<Line> }
+
+test "files that are joined import just their entries" (files: List<ImportFile>) with scenarios {
+  var input = "", names = List<Text>()
+  for file in files {
+    if file.has_mark { input.add("\u{feff}") }
+    for line in file.lines {
+      if line is :indented_entry { input.add(" \t") }
+      if line is not :blank {
+        name = "c{names.size}"
+        input.add("{name} 2027-01-01")
+        names.push(name)
+      }
+
+      input.add(if file.has_crlf { "\r\n" } else { "\n" })
+    }
+  }
+
+  scenarios.run(main, autostart: false, () => {
+    _ = output_of("init")
+    _ = output_of("import", input)
+    expected = names.sorted().map(name => "{name} 2027-01-01T00:00:00Z 0\n")
+    expect output_of("list") == expected.join("")
+  })
+}
+
 test "a request that's refused changes nothing" with scenarios {
   with_queue(() => {
     before = scenarios.read_file_bytes("q/pages")
