@@ -35,6 +35,7 @@
 ## Other rules that a user would notice
 - Only `init` makes a queue, so a mistyped folder is an error, and never an empty queue.
 - Names are compared exactly, so `A.example` and `a.example` are two certificates.
+- `import` skips blank lines, and a byte-order mark at the start of any line.
 - A certificate that's removed and added again starts with a retry count of 0.
 - A deadline may be in the past. It's kept to the microsecond, in the years 0 to 9999.
 - `next` prints the soonest certificate even if it isn't due yet. With nothing to print, `next`,

@@ -42,12 +42,20 @@ fn read_time(text: Str) -> Moment {
   }
 }
 
+// Any line may begin with these, if the input is several files that were joined.
+fn without_byte_order_marks(line: [u8]) -> [u8] {
+  var rest = line
+  while rest.strip_prefix("\u{feff}") is some(after) { rest = after }
+  rest
+}
+
 // Reads all of standard input before the queue is opened, so that a slow pipe holds nobody up.
 fn read_entries() -> List<(Name, Moment)> {
   now = Clock.now()  // Equal waits give equal deadlines.
   var entries = List<(Name, Moment)>(), line_number = 0
-  io.each_stdin_line(line => {
+  io.each_stdin_line(raw_line => {
     line_number += 1
+    line = without_byte_order_marks(raw_line)
     if line.trim().is_empty() { return }
     entry = certificate.parse_entry(line, now)
       else fail BadInput { problem: "line {line_number} isn't a valid name and time" }
