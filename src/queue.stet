@@ -167,6 +167,11 @@ pub fn reschedule(
     }
   }
 
+  // Its answer is the certificate that the retry queued.
+  claim if succeeds {
+    last Queue.retry(_, _, _) returned retried and result == retried
+  }
+
   // This is `change` written out, so that the proof can follow it.
   var queue = open(folder, disk)
   retried = queue.retry(name, deadline)
@@ -305,6 +310,10 @@ pub fn Queue.get(edit self, name: Name) -> Certificate {
     result.name == name and (old @certificates).has(result)
   }
 
+  claim if fails :not_queued(_) and @is_faithful() and (old self).is_sound() {
+    times_queued(old @certificates, name) == 0
+  }
+
   @locate(name).1
 }
 
@@ -356,6 +365,10 @@ pub fn Queue.remove(edit self, name: Name) -> Certificate {
     @is_sound() and is_permutation(@certificates + [result], old @certificates)
   }
 
+  claim if fails :not_queued(_) and @is_faithful() and (old self).is_sound() {
+    times_queued(old @certificates, name) == 0
+  }
+
   (position, removed) = @locate(name)
   moves = heap.remove(@header.size, position, edit self)
   @pop()
@@ -382,6 +395,10 @@ pub fn Queue.retry(edit self, name: Name, deadline: Moment) -> Certificate {
 
   claim if succeeds and @is_faithful() and (old self).is_sound() {
     certificate.is_retry(old @certificates, @certificates, name, deadline)
+  }
+
+  claim if fails :not_queued(_) and @is_faithful() and (old self).is_sound() {
+    times_queued(old @certificates, name) == 0
   }
 
   (position, current) = @locate(name)
