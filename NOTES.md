@@ -9,6 +9,10 @@
   that's deleted partway through its replay leaves outdated pages too. Nothing notices if all the
   pages end up as they once were together, as when the whole file is put back, or a log is deleted
   before its replay.
+- **Should some names be refused?** A name may have an invisible character, such as a pasted
+  zero-width space, and then it looks like another certificate's. It may also be `-h` or `--help`,
+  and then a command without `--` prints its help and exits with 0, having done nothing. Both
+  could be refused as they're added, though some languages need invisible joiners in a name.
 - **How long can a certificate's name be?** The spec doesn't say, but pages have a fixed size. A
   name has room for 255 bytes, which holds any DNS name, serial number or fingerprint. A longer one
   is refused, and never cut short.
@@ -41,7 +45,8 @@
 - `next` prints the soonest certificate even if it isn't due yet. With nothing to print, `next`,
   `due` and `list` still exit with 0.
 - If a change reaches the log but the page file can't be written, as on a full disk, it's still
-  done. Each command warns of that, and reads from the log, until one can finish the replay.
+  done. Each command warns of that, and reads from the log, until one can finish the replay. That
+  takes room for a second copy of the log.
 - The page file never shrinks. Later certificates reuse the room.
 - A queue that was last changed before outdated pages were caught isn't checked for them. Its next
   change reads the whole file once, and from then on it is.

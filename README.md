@@ -22,7 +22,8 @@ Build it with `stet build`, which writes tmp/main, and put that on your PATH as 
 
 The first argument is the queue's folder. A certificate is printed as its name, its deadline in UTC
 and its retry count. A name is one word of up to 255 bytes. A time is a date (the start of that day
-in UTC), an RFC 3339 time, or a wait from now, such as `+6h` or `+30d`.
+in UTC), an RFC 3339 time, or a wait from now, such as `+6h` or `+30d`. In a script, put `--` before
+the name, as in `retry -- "$name" +6h`, or one that begins with a dash is taken for an option.
 
 | Command | What it does |
 |-|-|
@@ -45,6 +46,7 @@ in UTC), an RFC 3339 time, or a wait from now, such as `+6h` or `+30d`.
 | 4 | The queue is damaged |
 | 5 | The disk failed or was full, or the queue was replaced, and the change may or may not have been saved |
 | 6 | It's done, but the output was lost |
+| 141 | It's done, but the pipe that it printed to had closed |
 
 Codes 1 to 4 change no certificate. After a kill or a 5, look with `show` before you repeat a
 `retry`, since each one that takes effect counts as an attempt. Commands that run at the same time
@@ -91,10 +93,13 @@ and 730 MB of memory.
 **Where the proofs stop:**
 - The model assumes that a log is replaced whole, that a write can tear its own page but no other,
   that a sync which succeeds is durable, and that reads give what was written. It assumes that the
-  queue was undamaged, and that the lock keeps other runs out. The few lines in src/storage.stet
-  that keep the model in step with the real calls are taken on trust.
+  queue was undamaged, that the lock keeps other runs out, and that nothing else changes the files.
+  The few lines in src/storage.stet that keep the model in step with the real calls are taken on
+  trust.
 - They say that a command which succeeds is right, and not that it succeeds. That recovery finishes,
   and that a sound queue isn't reported as damaged, are only tested.
+- For an add, import or removal, the edit is proved and so is the saving, but that the one is handed
+  to the other is only tested (`change` in src/queue.stet).
 - They leave out the checksums, and end at the engine's answers, before anything is printed.
 
 **Only tested:**

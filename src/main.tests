@@ -105,6 +105,16 @@ test "files that are joined import just their entries" (files: List<ImportFile>)
   })
 }
 
+test "a name that looks like an option can follow --" with scenarios {
+  with_queue(() => {
+    name = each("-Ab3_x", "-h", "--help", "--")
+    _ = output_of("import", "{name} 2026-01-01\n")
+    retried = "{name} 2026-02-01T00:00:00Z 1\n"
+    expect output_of("retry -- {name} 2026-02-01") == retried
+    expect output_of("remove -- {name}") == retried
+  })
+}
+
 test "a request that's refused changes nothing" with scenarios {
   with_queue(() => {
     before = scenarios.read_file_bytes("q/pages")
