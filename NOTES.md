@@ -50,9 +50,10 @@
 - The page file never shrinks. Later certificates reuse the room.
 - A queue that was last changed before outdated pages were caught isn't checked for them. Its next
   change reads the whole file once, and from then on it is.
-- Rule 8 goes by page 0. If that page is damaged too, or the log was written before logs named their
-  page file, the log is replayed. A build from before then can't read today's logs, so run `check`
-  before you go back to one.
+- Rule 8 goes by page 0. A stray log is still replayed if that page is damaged too, if later changes
+  have put the file back exactly as the log found it, or if the log is from before logs named their
+  page file. A build from before then can't read today's logs, so run `check` before you go back to
+  one.
 - If another folder or page file is moved into place during a change, the command exits with 5. It
   leaves the new pages alone, but may leave its log there, in place of any that came with them.
   Nothing guards against copying over `pages` while a command is running.
