@@ -1,53 +1,60 @@
 # Notes
 
 ## Open questions about the spec
-- **Must every command notice an outdated page?** No crash leaves one, but restoring part of a
-  backup can, or a disk that drops a write after syncing it. Here only `list` and `check` notice,
-  since they read the whole file. The other commands read a few pages, and may answer from an
-  outdated one or change it, though a change doesn't hide it from `check`. To catch it on every read
-  would take a tree of checksums, with a new file format and more writes for each change. A log
-  that's deleted partway through its replay leaves outdated pages too. Nothing notices if all the
-  pages end up as they once were together, as when the whole file is put back, or a log is deleted
-  before its replay.
-- **Should some names be refused?** A name may have an invisible character, such as a pasted
-  zero-width space, and then it looks like another certificate's. It may also be `-h` or `--help`,
-  and then a command without `--` prints its help and exits with 0, having done nothing. Both
-  could be refused as they're added, though some languages need invisible joiners in a name.
-- **How long can a certificate's name be?** The spec doesn't say, but pages have a fixed size. A
-  name has room for 255 bytes, which holds any DNS name, serial number or fingerprint. A longer one
-  is refused, and never cut short.
-- **How are ties settled?** The spec only asks for the same way every time. Here it's by name, byte
-  by byte, so the order doesn't depend on the queue's history.
-- **May rescheduling bring a deadline forward?** Here it may, since a retry in an hour can come
-  before the expiry that was queued.
+- **What does `renewed` say when EXPIRY is the one that the certificate has, and has passed too?**
+  Both refusals fit. Here it says "already", since that command may be a late repeat of one that
+  was killed. So "already" doesn't mean that the certificate is still valid.
 
 ## Rules that must always hold
 1. The certificate that I'm offered next is the one due soonest, and ties always go the same way.
 2. Every certificate that I added and haven't removed is queued exactly once.
-3. If a reschedule is killed, or the recovery after it is, the certificate has its old deadline and
-   count or its new ones, and never one of each. Every other change is all or nothing too.
+3. If `renewed` or either `retry` is killed, or the recovery after it is, the certificate is queued
+   exactly once, with its old deadline, count and expiry or its new ones, and never a mix. No other
+   certificate changes. Every other change is all or nothing too.
 4. A change that was reported as done is never lost, even if the power fails.
 5. No page is touched until the change is safe in the redo log, and the log isn't trimmed until the
    pages are safe.
-6. Rescheduling raises that certificate's retry count by one, and changes no other certificate.
+6. A retry raises that certificate's retry count by one, and changes no other certificate.
 7. A damaged page or log is reported, and never taken for my data. If a page has instead gone back
-   to what it once held, whole and with its old checksum, `list` and `check` report it. The open
-   question about that says where this stops.
+   to what it once held, whole and with its old checksum, `list`, `expiring` and `check` report it.
+   A line below says where this stops.
 8. A change is only written to the page file that it was made from. A log that's beside any other is
    reported, and neither file is touched.
+9. No certificate that a command adds or changes is left with a deadline later than an expiry that's
+   ahead, which means later than now.
+10. Failed attempts never change an expiry, or hide a certificate from `expiring`.
 
 ## Other rules that a user would notice
 - Only `init` makes a queue, so a mistyped folder is an error, and never an empty queue.
 - Names are compared exactly, so `A.example` and `a.example` are two certificates.
+- A name longer than 255 bytes is refused, and never cut short. A name may have invisible
+  characters. It may also be `-h` or `--help`, and then a command without `--` prints its help and
+  exits with 0, having done nothing.
+- Ties go by name, byte by byte, so the order doesn't depend on the queue's history.
 - `import` skips blank lines, and a byte-order mark at the start of any line.
 - A certificate that's removed and added again starts with a retry count of 0.
-- A deadline may be in the past. It's kept to the microsecond, in the years 0 to 9999.
+- A deadline or an expiry may be in the past. Each is kept to the microsecond, in the years 0 to
+  9999. A retry may bring a deadline forward, and a renewal may bring an expiry forward.
+- A command reads the clock once, as it starts, before it waits for its input or its turn. A wait
+  that's given to `--now` itself counts from the real clock.
+- A certificate has expired from the very moment of its expiry.
+- The deadline that `retry NAME` works out is held to an expiry that's ahead first, and only exits
+  with 2 if it's still after the year 9999.
+- An `add` of a name that's queued says so, even if its deadline is past its expiry too.
 - `next` prints the soonest certificate even if it isn't due yet. With nothing to print, `next`,
   `due` and `list` still exit with 0.
 - If a change reaches the log but the page file can't be written, as on a full disk, it's still
   done. Each command warns of that, and reads from the log, until one can finish the replay. That
   takes room for a second copy of the log.
 - The page file never shrinks. Later certificates reuse the room.
+- Only `list`, `expiring` and `check` notice an outdated page, since they read the whole file. No
+  crash leaves one, but restoring part of a backup can, as can a disk that drops a write after
+  syncing it, or deleting a log partway through its replay. The other commands may answer from an
+  outdated page or change it, though a change doesn't hide it from `check`. Nothing notices if all
+  the pages end up as they once were together, as when the whole file is put back, or a log is
+  deleted before its replay.
+- A queue from before expiries is used as it is, with no conversion. After its next change, a build
+  from before then reports it as damaged, since that build would lose its expiries.
 - A queue that was last changed before outdated pages were caught isn't checked for them. Its next
   change reads the whole file once, and from then on it is.
 - Rule 8 goes by page 0. A stray log is still replayed if that page is damaged too, if later changes
