@@ -253,6 +253,28 @@ test "a log from an earlier backup is refused, and costs no certificate" with sc
   })
 }
 
+// The last build before expiries wrote these files. Its last add is only in the log.
+const old_files = embed "before_expiries/"
+
+fn with_old_queue(scene: fn()) {
+  scenarios.run(main, autostart: false, () => {
+    for (name, contents) in old_files { scenarios.write_file("q/{name}", contents) }
+    scene()
+  })
+}
+
+test "a queue from before expiries opens with nothing lost, even with a log waiting"
+    with scenarios {
+  with_old_queue(() => {
+    expect output_of("list")
+      == "{"x".repeat(255)} 1960-01-01T00:00:00.000001Z 0\nlogged 2000-01-01T00:00:00Z 0\n"
+        + List.filled_by(104, n => "c{n + 1} {2101 + n}-01-01T00:00:00Z 0\n").join("")
+        + "c0 2301-01-01T00:00:00Z 2\n"
+    expect output_of("retry c0 2302-01-01") == "c0 2302-01-01T00:00:00Z 3\n"
+    expect output_of("check") == ""
+  })
+}
+
 table Change   | arguments: Str | input: Str = "" {
   retry_later  | "q retry c0 2200-01-01"
   retry_sooner | "q retry c45 2000-01-01"
