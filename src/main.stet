@@ -16,9 +16,13 @@ claim never uses queue.save except [queue.create, queue.change, queue.reschedule
 
 // Keeps certificate renewal deadlines in the folder QUEUE, and prints each certificate as
 // NAME DEADLINE RETRIES. A time is 2027-03-01, 2027-03-01T09:30:00Z, or a wait such as +6h.
-data Options { folder: cli.File, command: Command }
+data Options {
+  folder: cli.File,
+  now: Text?,  // use TIME in place of the clock
+  command: Command,
+}
 
-Options is cli.Cli { folder as "QUEUE", command as "COMMAND" }
+Options is cli.Cli { folder as "QUEUE", now as "--now TIME", command as "COMMAND" }
 
 type Command =
   | init  // make an empty queue
@@ -36,10 +40,14 @@ Command is cli.Cli { import_lines as "import" }
 
 data BadInput { problem: Text }
 
-fn read_time(text: Str) -> Moment {
-  certificate.parse_time(text, Clock.now()) else fail BadInput {
+fn read_time(text: Str, now: Moment) -> Moment {
+  certificate.parse_time(text, now) else fail BadInput {
     problem: "\"{text}\" isn't a time such as 2027-03-01, 2027-03-01T09:30:00Z or +6h",
   }
+}
+
+fn read_time_or_now(text: Str?, now: Moment) -> Moment {
+  if text is some(given) { read_time(given, now) } else { now }
 }
 
 // Any line may begin with these, if the input is several files that were joined.
@@ -50,8 +58,7 @@ fn without_byte_order_marks(line: [u8]) -> [u8] {
 }
 
 // Reads all of standard input before the queue is opened, so that a slow pipe holds nobody up.
-fn read_entries() -> List<(Name, Moment)> {
-  now = Clock.now()  // Equal waits give equal deadlines.
+fn read_entries(now: Moment) -> List<(Name, Moment)> {
   var entries = List<(Name, Moment)>(), line_number = 0
   io.each_stdin_line(raw_line => {
     line_number += 1
@@ -66,30 +73,31 @@ fn read_entries() -> List<(Name, Moment)> {
 }
 
 // Returns the certificates to print. By then any change is saved, and other runs can go ahead.
-fn run(folder: Path, command: Command) -> List<Certificate> {
-  match command {
+fn run(folder: Path, options: Options) -> List<Certificate> {
+  now = read_time_or_now(options.now, Clock.now())  // Every wait counts from this one time.
+  match options.command {
     :init => {
       queue.create(folder)
       []
     }
     :add(name, time) => {
-      deadline = read_time(time)
+      deadline = read_time(time, now)
       [queue.change(folder, renewals => renewals.add(name, deadline))]
     }
     :import_lines => {
-      entries = read_entries()
+      entries = read_entries(now)
       queue.change(folder, renewals => renewals.add_all(entries))
       []
     }
     :remove(name) => [queue.change(folder, renewals => renewals.remove(name))]
     :retry(name, time) => {
-      deadline = read_time(time)
+      deadline = read_time(time, now)
       [queue.reschedule(folder, name, deadline)]
     }
     :show(name) => [queue.view(folder, renewals => renewals.get(name))]
     :next => if queue.view(folder, renewals => renewals.next()) is some(next) { [next] } else { [] }
     :due(time) => {
-      by = if time is some(text) { read_time(text) } else { Clock.now() }
+      by = read_time_or_now(time, now)
       queue.view(folder, renewals => renewals.due(by))
     }
     :list => queue.view(folder, renewals => renewals.list())
@@ -115,7 +123,7 @@ fn report(exit_code: u8, message: Str) -> u8 {
 
 fn main() -> u8 {
   options = cli.read<Options>("renewals") catch e { return cli.report(e) }
-  certificates = run(options.folder.path(), options.command) catch e {
+  certificates = run(options.folder.path(), options) catch e {
     return match e {
       Refusal(refusal) => report(1, explain(refusal))
       BadInput(input) => report(2, input.problem)

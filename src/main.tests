@@ -55,6 +55,38 @@ test "a certificate is due from the moment of its deadline" with scenarios {
   })
 }
 
+test "--now stands in for the clock, also in waits" with scenarios {
+  with_queue(() => {
+    a = "a 2027-01-01T00:00:00Z 0\n"
+    expect output_of("due --now 2026-12-31") == "" and output_of("due --now 2027-01-01") == a
+    expect output_of("--now 2026-12-31 due +1d") == a
+    expect output_of("add d +6h --now 2030-01-01") == "d 2030-01-01T06:00:00Z 0\n"
+    expect output_of("retry d +1d --now=2031-01-01") == "d 2031-01-02T00:00:00Z 1\n"
+    _ = output_of("import --now 2032-01-01", "e +30m\n")
+    expect output_of("show e --now 2000-01-01") == "e 2032-01-01T00:30:00Z 0\n"
+
+    // Its own wait counts from the real clock.
+    for name in ["a", "b", "c", "d", "e"] { _ = output_of("remove {name} --now +1h") }
+    later = output_of("add later +1h --now +1h")
+    expect output_of("due +119m") == "" and output_of("due --now +2h") == later
+  })
+}
+
+test "every command refuses a --now that isn't a time" with scenarios {
+  with_queue(() => {
+    before = output_of("list")
+    for command in ["init", "add d +1h", "import", "remove a", "show a", "next", "list", "check"] {
+      expect_error(
+        "q {command} --now soon",
+        2,
+        "\"soon\" isn't a time such as 2027-03-01, 2027-03-01T09:30:00Z or +6h",
+      )
+    }
+
+    expect output_of("list") == before
+  })
+}
+
 test "an import queues every line or none" with scenarios {
   with_queue(() => {
     before = output_of("list")

@@ -22,6 +22,7 @@ expect 0 'a.example 2027-03-01T00:00:00Z 0' q next
 expect 0 'a.example 2027-03-02T00:00:00Z 1' q retry a.example 2027-03-02
 expect 0 'b.example 2027-03-01T00:00:00Z 0' q remove b.example
 expect 0 'a.example 2027-03-02T00:00:00Z 1' q next
+expect 0 'a.example 2027-03-02T00:00:00Z 1' --now 2027-03-01 q due +1d
 expect 1 '' q show b.example
 expect 2 '' q add 'two words' 2027-03-01
 expect 2 '' q add "$(printf 'not\377utf8')" 2027-03-01
