@@ -16,7 +16,7 @@ fn is_one_word(text: Str) -> Bool {
   true
 }
 
-pub data Certificate { name: Name, deadline: Moment, retries: Size = 0 }
+pub data Certificate { name: Name, deadline: Moment, retries: Size = 0, expiry: Moment? = none }
 
 // The earlier deadline goes first, and names settle a tie.
 pub fn Certificate.comes_before(self, other: Certificate) -> Bool {
@@ -90,7 +90,7 @@ pub spec fn is_retry(
     and (every was in before {
       every now in after {
         if was.name == name and now.name == name {
-          now.deadline == deadline and now.retries == was.retries + 1
+          now.deadline == deadline and now.retries == was.retries + 1 and now.expiry == was.expiry
         }
       }
     })
@@ -109,6 +109,7 @@ pub proof fn replacing_is_retry(
       and position < before.size
       and before[position].name == changed.name
       and changed.retries == before[position].retries + 1
+      and changed.expiry == before[position].expiry
       and is_permutation(after, before.with_item_at(position, changed)) {
     is_retry(before, after, changed.name, changed.deadline)
   }
@@ -117,8 +118,9 @@ pub proof fn replacing_is_retry(
 // Returns the certificate as it is after one more failed attempt.
 pub fn Certificate.retried(self, deadline: Moment) -> Certificate {
   claim result.name == @name and result.deadline == deadline and result.retries == @retries + 1
+  claim result.expiry == @expiry
 
-  Certificate { name: @name, deadline, retries: @retries + 1 }
+  Certificate { ..self, deadline, retries: @retries + 1 }
 }
 
 pub fn Certificate.line(self) -> Text { "{@name} {time.Timestamp.of(@deadline)} {@retries}" }

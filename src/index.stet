@@ -1,7 +1,8 @@
 // Finds a certificate's position in the heap from its name, by reading one page.
 //
 // It's a linear hash table: it grows by one bucket at a time, and each new bucket takes its links
-// from just one older bucket. A bucket is a page, with a count and then the links, in no order.
+// from just one older bucket. A bucket takes most of a page. It has a count and then the links, in
+// no order.
 import siphash
 import ./disk_model { page_at }
 import ./layout
@@ -10,7 +11,7 @@ import ./pager { Pager }
 
 const links_at = 8
 const link_size = 16
-const max_links = (page.body_size - links_at) / link_size
+const max_links = (layout.bucket_size - links_at) / link_size
 
 pub type BucketCount = Size where it >= 1
 
@@ -64,7 +65,7 @@ pub fn Index.candidates(self, edit pager: Pager, name: Str) -> List<Size> {
 pub fn Index.link(self, edit pager: Pager, name: Str, position: Size) {
   claim pager.follows(old pager)
   claim if succeeds and pager.is_faithful() {
-    layout.same_heap_pages(pager.pages, (old pager).pages)
+    layout.same_heap(pager.pages, (old pager).pages)
       and @leads_to(pager.pages, name, position)
       and every link: Link {
         if @has((old pager).pages, link) { @has(pager.pages, link) }
@@ -77,7 +78,7 @@ pub fn Index.link(self, edit pager: Pager, name: Str, position: Size) {
 pub fn Index.unlink(self, edit pager: Pager, name: Str, position: Size) {
   claim pager.follows(old pager)
   claim if succeeds and pager.is_faithful() {
-    layout.same_heap_pages(pager.pages, (old pager).pages) and every link: Link {
+    layout.same_heap(pager.pages, (old pager).pages) and every link: Link {
       if link.position != position and @has((old pager).pages, link) { @has(pager.pages, link) }
     }
   }
@@ -101,14 +102,14 @@ pub fn Index.unlink(self, edit pager: Pager, name: Str, position: Size) {
 pub fn Index.add_bucket(edit self, edit pager: Pager) {
   claim pager.follows(old pager) and @key == old @key
   claim if succeeds and pager.is_faithful() {
-    layout.same_heap_pages(pager.pages, (old pager).pages) and every link: Link {
+    layout.same_heap(pager.pages, (old pager).pages) and every link: Link {
       if (old self).has((old pager).pages, link) { @has(pager.pages, link) }
     }
   }
 
   source = layout.bucket_page(next_to_split(@bucket_count))
   links = read_links(edit pager, source)
-  pager.write(source, 0, [0; page.body_size])
+  pager.write(source, 0, [0; layout.bucket_size])
   @bucket_count += 1
   prove every link: Link {
     if pager.is_faithful() and (old self).has((old pager).pages, link) {
@@ -213,7 +214,7 @@ fn set_link(edit pager: Pager, number: Size, at: Size, link: Link, count: Size) 
 fn Index.insert(self, edit pager: Pager, added: Link) {
   claim pager.follows(old pager)
   claim if succeeds and pager.is_faithful() {
-    layout.same_heap_pages(pager.pages, (old pager).pages)
+    layout.same_heap(pager.pages, (old pager).pages)
       and @has(pager.pages, added)
       and every link: Link {
         if @has((old pager).pages, link) { @has(pager.pages, link) }
@@ -221,7 +222,7 @@ fn Index.insert(self, edit pager: Pager, added: Link) {
   }
 
   // There's a bucket for every 60 slots of the heap, so one that's waiting to be split expects at
-  // most 120 links. The odds that it gets more than its 255 are under 1 in 10^24.
+  // most 120 links. The odds that it gets more than its 225 are under 1 in 10^17.
   number = @page_of(added.hash)
   count = pager.read(number, contents => link_count(contents))
   if count == max_links { panic("random hashes never fill a bucket") }
@@ -234,9 +235,7 @@ fn Index.insert(self, edit pager: Pager, added: Link) {
 // Changes to the heap or the header, and new pages, leave the index as it was.
 pub proof fn still_leads(index: Index, pages: [[u8]], earlier: [[u8]]) {
   claim every link: Link {
-    if layout.same_bucket_pages(pages, earlier) and index.has(earlier, link) {
-      index.has(pages, link)
-    }
+    if layout.same_index(pages, earlier) and index.has(earlier, link) { index.has(pages, link) }
   }
 }
 

@@ -1,6 +1,8 @@
 import io
 import system { FakeDisk }
+import ./certificate { Certificate }
 import ./pager as pagers
+import ./slots
 
 with Fs, Disk, FileInfo, FileControl = FakeDisk.new()
 
@@ -39,4 +41,22 @@ test "links with the same hash are told apart by their positions" {
   index.unlink(edit pager, "a", 5)
   expect index.candidates(edit pager, "a") == [4, 6]
   expect index.unlink(edit pager, "a", 5) fails Damaged { .. }
+}
+
+test "a full bucket and the expiries on its page don't disturb each other, even in a split" {
+  var pager = pager_with(2), index = Index { key: [7; 16], bucket_count: 1 }
+  certificates = List.filled_by(46, number => Certificate {
+    name: "c{number}",
+    deadline: Moment.epoch(),
+    expiry: Moment.from_seconds(-1 - number),
+  })
+
+  for position, certificate in certificates { slots.put(edit pager, position, certificate) }
+  for number in 0..max_links { index.link(edit pager, "c{number}", number) }
+  slots.put(edit pager, 0, certificates[0])
+  index.add_bucket(edit pager)
+  for number in 0..max_links { expect index.candidates(edit pager, "c{number}") == [number] }
+  for position, certificate in certificates {
+    expect slots.get(edit pager, position) == certificate
+  }
 }

@@ -11,7 +11,10 @@ import ./pager { Pager }
 import ./slots
 import ./storage { Storage }
 
-const magic = "renewal heap v1\n"
+// A file of version 1 reads as one whose certificates have no expiry, so it isn't converted. Every
+// change marks it as version 2, to keep out older builds, which would wipe its expiries.
+const magic = "renewal heap v2\n"
+const magic_v1 = "renewal heap v1\n"
 
 data Header { size: Size, index: Index }
 
@@ -220,8 +223,9 @@ fn open(folder: Path, disk: ProofOnly<DiskModel> = placeholder()) -> Queue {
 }
 
 fn decode_header(contents: [u8]) -> Header? {
+  encoded = try (contents.strip_prefix(magic) else contents.strip_prefix(magic_v1))
   var at = 0
-  bytes.try_decode_at<Header>(try contents.strip_prefix(magic), edit at)
+  bytes.try_decode_at<Header>(encoded, edit at)
 }
 
 fn encode_header(header: Header) -> List<u8> {

@@ -252,7 +252,20 @@ test "the page file's format stays as it is" {
     },
   )
 
+  // Without expiries, only the magic tells it from version 1.
+  expect Fs.files["q/pages"].starts_with("renewal heap v2\n")
+  Fs.files["q/pages"][..16].copy_from("renewal heap v1\n")
   expect page.total_in(copy page_of(Fs.files["q/pages"], 0)) == 2558925219
   remove_total()
   expect crc.crc64(0, Fs.files["q/pages"]) == 14156968792181482986
+}
+
+test "an expiry's place in the page file stays as it is" {
+  create("q")
+  expiry = Moment.epoch() + 258us
+  change("q", queue => queue.push(Certificate { name: "a", deadline: expiry, retries: 3, expiry }))
+  file = Fs.files["q/pages"]
+  expect page_of(file, 2)[14 * 272..][..18]
+    == [2, 1, 0, 0, 0, 0, 0, 0, 3, 0, 0, 0, 0, 0, 0, 128, 1, 'a']
+  expect page_of(file, 1).load_le64(3608 + 14 * 8) == 258
 }
