@@ -123,7 +123,11 @@ pub fn Certificate.retried(self, deadline: Moment) -> Certificate {
   Certificate { ..self, deadline, retries: @retries + 1 }
 }
 
-pub fn Certificate.line(self) -> Text { "{@name} {time.Timestamp.of(@deadline)} {@retries}" }
+pub fn Certificate.line(self) -> Text {
+  var line = "{@name} {time.Timestamp.of(@deadline)} {@retries}"
+  if @expiry is some(expiry) { line.add(" {time.Timestamp.of(expiry)}") }
+  line
+}
 
 // Reads a date, which stands for the start of that day in UTC, an RFC 3339 time, or a length of
 // time from now, such as +6h.
@@ -139,9 +143,16 @@ pub fn parse_time(text: Str, now: Moment) -> Moment? {
   if time.Date.parse(text) is some(date) { date.start_of_day() } else { time.parse(text) }
 }
 
-// Reads a line with a name and then a time.
-pub fn parse_entry(line: [u8], now: Moment) -> (Name, Moment)? {
-  text = try line.utf8()
-  [name, deadline] = text.words().list() else return none
-  (try Name.of(name), try parse_time(deadline, now))
+// A line of an import.
+pub data Entry { name: Name, deadline: Moment, expiry: Moment? }
+
+// Reads a line with a name, a deadline and perhaps an expiry.
+pub fn parse_entry(line: [u8], now: Moment) -> Entry? {
+  words = (try line.utf8()).words().list()
+  if not (2 <= words.size <= 3) { return none }
+  Entry {
+    name: try Name.of(words[0]),
+    deadline: try parse_time(words[1], now),
+    expiry: if words.size == 3 { try parse_time(words[2], now) } else { none },
+  }
 }

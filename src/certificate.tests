@@ -27,4 +27,5 @@ test "a name is one word that fits its slot" {
 test "no line of an import can cause a panic" (line: List<u8>, wait: Text) {
   _ = parse_entry(line, now)
   _ = parse_entry("a +{wait}", now)
+  _ = parse_entry("a +1h +{wait}", now)
 }

@@ -2,10 +2,11 @@
 import cli
 import io
 import system
-import ./certificate { Certificate, Name }
+import ./certificate { Certificate, Entry, Name }
 import ./page { Damaged }
 import ./pager { Unconfirmed }
 import ./queue { Refusal }
+import ./schedule { Conflict }
 
 // There's no way round the redo log.
 claim never uses files except [files.read, io.make_folders, io.lock, pager.write_through]
@@ -15,7 +16,8 @@ claim never uses pager.write_through except [pager.open, queue.save]
 claim never uses queue.save except [queue.create, queue.change, queue.reschedule]
 
 // Keeps certificate renewal deadlines in the folder QUEUE, and prints each certificate as
-// NAME DEADLINE RETRIES. A time is 2027-03-01, 2027-03-01T09:30:00Z, or a wait such as +6h.
+// NAME DEADLINE RETRIES, and then EXPIRY if it has one. A time or an expiry is 2027-03-01,
+// 2027-03-01T09:30:00Z, or a wait such as +6h.
 data Options {
   folder: cli.File,
   now: Text?,  // use TIME in place of the clock
@@ -25,16 +27,17 @@ data Options {
 Options is cli.Cli { folder as "QUEUE", now as "--now TIME", command as "COMMAND" }
 
 type Command =
-  | init  // make an empty queue
-  | add(name: Name, time: Text)  // queue a certificate
-  | import_lines  // queue each line of standard input, as NAME TIME, or none if one is refused
-  | remove(name: Name)  // take a certificate off the queue
+  | init                                        // make an empty queue
+  | add(name: Name, time: Text, expiry: Text?)  // queue a certificate
+  // queue each line of standard input, as NAME TIME [EXPIRY], or none if one is refused
+  | import_lines
+  | remove(name: Name)             // take a certificate off the queue
   | retry(name: Name, time: Text)  // reschedule after a failed attempt, and raise the retry count
-  | show(name: Name)  // print one certificate
-  | next  // print the certificate that's due soonest
-  | due(time: Text?)  // print those that are due by TIME, or by now, soonest first
-  | list  // print them all, soonest first
-  | check  // read every page, and report any damage
+  | show(name: Name)               // print one certificate
+  | next                           // print the certificate that's due soonest
+  | due(time: Text?)               // print those that are due by TIME, or by now, soonest first
+  | list                           // print them all, soonest first
+  | check                          // read every page, and report any damage
 
 Command is cli.Cli { import_lines as "import" }
 
@@ -58,8 +61,8 @@ fn without_byte_order_marks(line: [u8]) -> [u8] {
 }
 
 // Reads all of standard input before the queue is opened, so that a slow pipe holds nobody up.
-fn read_entries(now: Moment) -> List<(Name, Moment)> {
-  var entries = List<(Name, Moment)>(), line_number = 0
+fn read_entries(now: Moment) -> List<Entry> {
+  var entries = List<Entry>(), line_number = 0
   io.each_stdin_line(raw_line => {
     line_number += 1
     line = without_byte_order_marks(raw_line)
@@ -80,19 +83,20 @@ fn run(folder: Path, options: Options) -> List<Certificate> {
       queue.create(folder)
       []
     }
-    :add(name, time) => {
+    :add(name, time, expiry_text) => {
       deadline = read_time(time, now)
-      [queue.change(folder, renewals => renewals.add(name, deadline))]
+      expiry: Moment? = if expiry_text is some(text) { read_time(text, now) } else { none }
+      [queue.change(folder, renewals => renewals.add(name, deadline, expiry, now))]
     }
     :import_lines => {
       entries = read_entries(now)
-      queue.change(folder, renewals => renewals.add_all(entries))
+      queue.change(folder, renewals => renewals.add_all(entries, now))
       []
     }
     :remove(name) => [queue.change(folder, renewals => renewals.remove(name))]
     :retry(name, time) => {
       deadline = read_time(time, now)
-      [queue.reschedule(folder, name, deadline)]
+      [queue.reschedule(folder, name, deadline, now)]
     }
     :show(name) => [queue.view(folder, renewals => renewals.get(name))]
     :next => if queue.view(folder, renewals => renewals.next()) is some(next) { [next] } else { [] }
@@ -117,6 +121,12 @@ fn explain(refusal: Refusal) -> Text {
   }
 }
 
+fn explain_conflict(conflict: Conflict) -> Text {
+  match conflict {
+    :deadline_after_expiry(name) => "the deadline for {name} would be later than its expiry"
+  }
+}
+
 fn report(exit_code: u8, message: Str) -> u8 {
   io.report(exit_code, "renewals: {system.unquoted_line(message)}")
 }
@@ -126,6 +136,7 @@ fn main() -> u8 {
   certificates = run(options.folder.path(), options) catch e {
     return match e {
       Refusal(refusal) => report(1, explain(refusal))
+      Conflict(conflict) => report(1, explain_conflict(conflict))
       BadInput(input) => report(2, input.problem)
       io.Error(cause) => report(3, "{cause}")
       Damaged(damage) => report(4, "the queue is damaged: {damage.problem}")

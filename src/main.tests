@@ -90,7 +90,7 @@ test "every command refuses a --now that isn't a time" with scenarios {
 test "an import queues every line or none" with scenarios {
   with_queue(() => {
     before = output_of("list")
-    for bad in ["e", "e soon", "e +1h 3", "{"e".repeat(256)} +1h"] {
+    for bad in ["e", "e soon", "e +1h 3", "e +1h +2h +3h", "{"e".repeat(256)} +1h"] {
       expect_error("q import", 2, "line 3 isn't a valid name and time", "d +1h\n\n{bad}\n")
     }
 
@@ -100,6 +100,47 @@ test "an import queues every line or none" with scenarios {
 
     expect output_of("import", "e 2026-02-01\r\n\n  d\t2026-01-01") == ""
     expect output_of("list") == "d 2026-01-01T00:00:00Z 0\ne 2026-02-01T00:00:00Z 0\n" + before
+  })
+}
+
+test "an expiry is kept by a retry, and printed everywhere" with scenarios {
+  with_queue(() => {
+    expect output_of("add d 2026-01-01 2026-06-01T02:00:00.000001+02:00")
+      == "d 2026-01-01T00:00:00Z 0 2026-06-01T00:00:00.000001Z\n"
+    retried = "d 2026-02-01T00:00:00Z 1 2026-06-01T00:00:00.000001Z\n"
+    for command in ["retry d 2026-02-01", "show d", "next", "due 2026-12-31"] {
+      expect output_of(command) == retried
+    }
+
+    expect output_of("list").starts_with(retried + "a 2027-01-01T00:00:00Z 0\n")
+    expect output_of("remove d") == retried
+    expect output_of("add d 2026-01-01") == "d 2026-01-01T00:00:00Z 0\n"
+    expect run_command("q add e +1h soon").exit_code == 2
+  })
+}
+
+test "a deadline can't be later than an expiry that's ahead" with scenarios {
+  with_queue(() => {
+    (expiry, late) = ("2028-01-01T00:00:00Z", "2028-01-01T00:00:00.000001Z")
+    just_before = "--now 2027-12-31T23:59:59.999999Z"
+    expect output_of("add d {expiry} {expiry} {just_before}") == "d {expiry} 0 {expiry}\n"
+    before = scenarios.read_file_bytes("q/pages")
+    for (command, name) in [
+      ("add e {late} {expiry}", "e"),
+      ("import", "e"),
+      ("retry d {late}", "d"),
+    ] {
+      message = "the deadline for {name} would be later than its expiry"
+      expect_error("q {command} {just_before}", 1, message, "f +1h\ne {late} {expiry}\n")
+    }
+
+    expect scenarios.read_file_bytes("q/pages") == before
+    expect output_of("retry d {expiry} {just_before}") == "d {expiry} 1 {expiry}\n"
+
+    // Once it has expired, any deadline will do.
+    expect output_of("retry d {late} --now {expiry}") == "d {late} 2 {expiry}\n"
+    expect output_of("add e {late} {expiry} --now {expiry}") == "e {late} 0 {expiry}\n"
+    expect output_of("import --now {expiry}", "f {late} {expiry}\n") == ""
   })
 }
 

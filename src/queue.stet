@@ -1,13 +1,14 @@
 // The storage engine: a queue of certificates in a folder. It keeps the heap and the index in step.
 import bytes { Bytes }
 import io
-import ./certificate { Certificate, Name, has_no_repeats, times_queued }
+import ./certificate { Certificate, Entry, Name, has_no_repeats, times_queued }
 import ./disk_model { DiskModel, page_at, placeholder, recovered }
 import ./heap { Move, after_moves, is_ordered }
 import ./index { Index }
 import ./layout
 import ./page { Damaged }
 import ./pager { Pager }
+import ./schedule { is_in_time }
 import ./slots
 import ./storage { Storage }
 
@@ -152,6 +153,7 @@ pub fn reschedule(
   folder: Path,
   name: Name,
   deadline: Moment,
+  now: Moment,
   disk: ProofOnly<DiskModel> = placeholder(),
 ) -> Certificate {
   claim before Storage.save_log(storage, record) {
@@ -172,12 +174,12 @@ pub fn reschedule(
 
   // Its answer is the certificate that the retry queued.
   claim if succeeds {
-    last Queue.retry(_, _, _) returned retried and result == retried
+    last Queue.retry(_, _, _, _) returned retried and result == retried
   }
 
   // This is `change` written out, so that the proof can follow it.
   var queue = open(folder, disk)
-  retried = queue.retry(name, deadline)
+  retried = queue.retry(name, deadline, now)
   save(queue)
   retried
 }
@@ -321,9 +323,16 @@ pub fn Queue.get(edit self, name: Name) -> Certificate {
   @locate(name).1
 }
 
-pub fn Queue.add(edit self, name: Name, deadline: Moment) -> Certificate {
+pub fn Queue.add(
+  edit self,
+  name: Name,
+  deadline: Moment,
+  expiry: Moment?,
+  now: Moment,
+) -> Certificate {
   claim if @is_faithful() { (old self).is_faithful() }
-  claim if succeeds { result == Certificate { name, deadline, retries: 0 } }
+  claim if succeeds { result == Certificate { name, deadline, retries: 0, expiry } }
+  claim if succeeds { is_in_time(result, now) }
   claim if succeeds and @is_faithful() and (old self).is_sound() {
     @is_sound() and is_permutation(@certificates, old @certificates + [result])
   }
@@ -333,7 +342,8 @@ pub fn Queue.add(edit self, name: Name, deadline: Moment) -> Certificate {
   }
 
   if @find(name) is not none { fail Refusal.already_queued(name) }
-  added = Certificate { name, deadline }
+  added = Certificate { name, deadline, expiry }
+  schedule.check_deadline(added, now)
   moves = heap.insert(@header.size, added, edit self)
   @push(added)
   @make(moves)
@@ -341,25 +351,33 @@ pub fn Queue.add(edit self, name: Name, deadline: Moment) -> Certificate {
   added
 }
 
-pub fn Queue.add_all(edit self, entries: [(Name, Moment)]) {
+pub fn Queue.add_all(edit self, entries: [Entry], now: Moment) {
   claim if @is_faithful() { (old self).is_faithful() }
+  claim if succeeds {
+    every added in newly_queued(entries) { is_in_time(added, now) }
+  }
+
   claim if succeeds and @is_faithful() and (old self).is_sound() {
     @is_sound() and is_permutation(@certificates, old @certificates + newly_queued(entries))
   }
 
-  for done, (name, deadline) in entries {
+  for done, entry in entries {
     invariant if @is_faithful() { (old self).is_faithful() }
     invariant if @is_faithful() and (old self).is_sound() {
       @is_sound()
         and is_permutation(@certificates, old @certificates + newly_queued(entries[..done]))
     }
 
-    _ = @add(name, deadline)
+    _ = @add(entry.name, entry.deadline, entry.expiry, now)
   }
 }
 
-spec fn newly_queued(entries: [(Name, Moment)]) -> [Certificate] {
-  entries.map(((name, deadline)) => Certificate { name, deadline })
+spec fn newly_queued(entries: [Entry]) -> [Certificate] {
+  entries.map(entry => Certificate {
+    name: entry.name,
+    deadline: entry.deadline,
+    expiry: entry.expiry,
+  })
 }
 
 pub fn Queue.remove(edit self, name: Name) -> Certificate {
@@ -382,9 +400,12 @@ pub fn Queue.remove(edit self, name: Name) -> Certificate {
 }
 
 // Records a failed attempt, and gives the certificate its new deadline.
-pub fn Queue.retry(edit self, name: Name, deadline: Moment) -> Certificate {
+pub fn Queue.retry(edit self, name: Name, deadline: Moment, now: Moment) -> Certificate {
   claim if @is_faithful() { (old self).is_faithful() }
-  claim if succeeds { result.name == name and result.deadline == deadline }
+  claim if succeeds {
+    result.name == name and result.deadline == deadline and is_in_time(result, now)
+  }
+
   claim before heap.update(_, at, changed, _) {
     last Queue.locate returned found and at == found.0 and changed == found.1.retried(deadline)
   }
@@ -407,6 +428,7 @@ pub fn Queue.retry(edit self, name: Name, deadline: Moment) -> Certificate {
 
   (position, current) = @locate(name)
   retried = current.retried(deadline)
+  schedule.check_deadline(retried, now)
   moves = heap.update(@header.size, position, retried, edit self)
   @make(moves)
   proof certificate.replacing_repeats_nothing(old @certificates, @certificates, position, retried)

@@ -4,37 +4,84 @@ import system { FakeDisk }
 
 with Fs, Disk, FileInfo, FileControl = FakeDisk.new()
 
-// The model is written from the spec: each name has a deadline, in seconds, and a retry count.
-type Model { entries: Map<Text, (Int, Int)> = Map() }
+const now = Moment.epoch()
+
+// The model is written from the spec. Its times are in seconds from now.
+data Row { deadline: Int, retries: Size = 0, expiry: Int? = none }
+type Model { entries: Map<Text, Row> = Map() }
+
+fn Row.named(self, name: Name) -> Certificate {
+  Certificate {
+    name,
+    deadline: Moment.from_seconds(@deadline),
+    retries: @retries,
+    expiry: @expiry.map(second => Moment.from_seconds(second)),
+  }
+}
 
 fn Model.in_order(self) -> List<Certificate> {
   @entries
-    .map((name, entry) => (entry.0, copy name, entry.1))
-    .sorted()
-    .map(row => Certificate { name: row.1, deadline: Moment.from_seconds(row.0), retries: row.2 })
+    .map((name, row) => row.named(name))
+    .sorted_by(each_one => (each_one.deadline.micros(), each_one.name[..]))
 }
 
 type Action = add | remove | retry
 
-// Takes one step in both, and expects them to agree on whether it's refused.
-fn step(edit queue: Queue, edit model: Model, action: Action, name: Name, second: Int) {
+// Returns the name's new row, or none if it's removed.
+fn Model.answer(self, action: Action, name: Name, second: Int, expiry: Int?) -> Row? {
+  changed = match (action, @entries.get(name)) {
+    (:add, none) => Row { deadline: second, expiry }
+    (:add, some(_)) => fail Refusal.already_queued(name)
+    (_, none) => fail Refusal.not_queued(name)
+    (:remove, some(_)) => return none
+    (:retry, some(row)) => Row { ..row, deadline: second, retries: row.retries + 1 }
+  }
+
+  if changed.expiry is some(end) and end > 0 and changed.deadline > end {
+    fail schedule.Conflict.deadline_after_expiry(name)
+  }
+
+  changed
+}
+
+fn Queue.answer(edit self, action: Action, name: Name, second: Int, expiry: Int?) -> Certificate {
   deadline = Moment.from_seconds(second)
-  match (action, model.entries.get(name)) {
-    (:add, none) => {
-      _ = queue.add(name, deadline)
-      model.entries[name] = (second, 0)
+  match action {
+    :add => @add(name, deadline, expiry.map(end => Moment.from_seconds(end)), now)
+    :remove => @remove(name)
+    :retry => @retry(name, deadline, now)
+  }
+}
+
+// Takes one step in both, and expects them to agree on whether it's refused, and why.
+fn step(
+  edit queue: Queue,
+  edit model: Model,
+  action: Action,
+  name: Name,
+  second: Int,
+  expiry: Int? = none,
+) {
+  changed = model.answer(action, name, second, expiry) catch e {
+    match e {
+      Refusal(expected) => {
+        expect queue.answer(action, name, second, expiry) fails Refusal(found) and found == expected
+      }
+      schedule.Conflict(expected) => {
+        expect queue.answer(action, name, second, expiry) fails schedule.Conflict(found)
+          and found == expected
+      }
     }
-    (:remove, some(_)) => {
-      _ = queue.remove(name)
-      _ = model.entries.swap_remove(name)
-    }
-    (:retry, some(entry)) => {
-      _ = queue.retry(name, deadline)
-      model.entries[name] = (second, entry.1 + 1)
-    }
-    (:add, some(_)) => { expect queue.add(name, deadline) fails :already_queued(_) }
-    (:remove, none) => { expect queue.remove(name) fails :not_queued(_) }
-    (:retry, none) => { expect queue.retry(name, deadline) fails :not_queued(_) }
+
+    return
+  }
+
+  answer = queue.answer(action, name, second, expiry)
+  if changed is some(row) {
+    expect answer == row.named(name)
+    model.entries[name] = row
+  } else {
+    expect model.entries.swap_remove(name)?.named(name) == answer
   }
 }
 
@@ -62,11 +109,13 @@ fn expect_same(model: Model) {
 
 type Few = Int where -2 <= it <= 2
 
-test "a small queue agrees with the model after every change" (steps: List<(Action, Few, Few)>) {
+test "a small queue agrees with the model after every change" (
+  steps: List<(Action, Few, Few, Few?)>,
+) {
   create("q")
   var model = Model {}
-  for (action, number, second) in steps {
-    change("q", queue => step(edit queue, edit model, action, "c{number}", second))
+  for (action, number, second, expiry) in steps {
+    change("q", queue => step(edit queue, edit model, action, "c{number}", second, expiry))
     expect_same(model)
   }
 }
@@ -79,7 +128,8 @@ test "a queue agrees with the model as it grows to four levels, shrinks and grow
       "q",
       queue => for _ in 0..1500 {
         action = if rng.below(3) > 0 { favored } else { Action.all[rng.below(3)] }
-        step(edit queue, edit model, action, "c{rng.below(600)}", rng.below(100))
+        expiry: Int? = if rng.below(3) > 0 { rng.below(400) - 100 } else { none }
+        step(edit queue, edit model, action, "c{rng.below(600)}", rng.below(100), expiry)
       },
     )
 
@@ -91,14 +141,20 @@ test "long names, distant deadlines and large counts are kept as certificates mo
   create("q")
   counts: List<Size> = [255, 256, 65_535, 65_536, 1 << 32, (1 << 55) + 1]
   (year_0, year_9999) = (-62_167_219_200, 253_402_300_799)
+  expiries: List<Int?> = [none, year_0, -1, 0, year_9999]
   names: List<Name> = List.filled_by(40, number => number.zero_pad(255))
   var model = Model {}
   change(
     "q",
     queue => for number, name in names {
-      (second, retries) = (year_0 + number, counts[number % counts.size])
-      queue.push(Certificate { name, deadline: Moment.from_seconds(second), retries })
-      model.entries[name] = (second, retries)
+      row = Row {
+        deadline: year_0 + number,
+        retries: counts[number % counts.size],
+        expiry: expiries[number % expiries.size],
+      }
+
+      queue.push(row.named(name))
+      model.entries[name] = row
     },
   )
 
@@ -111,7 +167,7 @@ test "long names, distant deadlines and large counts are kept as certificates mo
 test "a change that fails halfway saves nothing" {
   create("q")
   expect change("q", queue => {
-    _ = queue.add("a", Moment.epoch())
+    _ = queue.add("a", Moment.epoch(), none, now)
     queue.remove("b")
   }) fails :not_queued(_)
 
@@ -125,7 +181,7 @@ test "a backup that's moved into place during a change loses nothing" {
   create("q")
 
   expect change("q", queue => {
-    _ = queue.add("a", Moment.epoch())
+    _ = queue.add("a", Moment.epoch(), none, now)
     io.rename("q", "old")
     io.rename("backup", "q")
   }) fails pager.Unconfirmed { .. }
@@ -147,7 +203,7 @@ test "a change to one of 3,000 certificates reads only a few of the 256 pages" {
   add_many(3000)
   expect Fs.files["q/pages"].size == 256 * page.page_size
   reads = Disk.read_at.calls.size
-  _ = change("q", queue => queue.retry("c0", Moment.from_seconds(5000)))
+  _ = change("q", queue => queue.retry("c0", Moment.from_seconds(5000), now))
   expect 0 < Disk.read_at.calls.size - reads <= 10  // the header twice, and two for each level
 }
 
@@ -162,8 +218,8 @@ test "a check finds flaws that checksums can't" {
   create("q")
   flaw = each(Flaw.all)
   change("q", queue => {
-    a = queue.add("a", Moment.from_seconds(1))
-    b = queue.add("b", Moment.from_seconds(2))
+    a = queue.add("a", Moment.from_seconds(1), none, now)
+    b = queue.add("b", Moment.from_seconds(2), none, now)
     match flaw {
       :out_of_order => slots.put(edit queue.pager, 1, Certificate { ..b, deadline: Moment.epoch() })
       :queued_twice => queue.push(a)
@@ -178,7 +234,7 @@ test "a check finds flaws that checksums can't" {
 
 test "a check finds a changed byte anywhere in the file" (position: u16) {
   create("q")
-  _ = change("q", queue => queue.add("a", Moment.epoch()))
+  _ = change("q", queue => queue.add("a", Moment.epoch(), none, now))
   at = Int(position) % Fs.files["q/pages"].size
   Fs.files["q/pages"][at] ^= 1
   expect view("q", queue => queue.check()) fails Damaged { .. }
@@ -195,7 +251,9 @@ fn put_back(earlier: [u8], number: Int) {
 fn add_many(count: Int) {
   change(
     "q",
-    queue => for number in 0..count { _ = queue.add("c{number}", Moment.from_seconds(number)) },
+    queue => for number in 0..count {
+      _ = queue.add("c{number}", Moment.from_seconds(number), none, now)
+    },
   )
 }
 
@@ -203,7 +261,7 @@ test "any page that's put back as it was is found, even after another change" {
   create("q")
   add_many(100)
   earlier = copy Fs.files["q/pages"]
-  _ = change("q", queue => queue.retry("c0", Moment.from_seconds(500)))
+  _ = change("q", queue => queue.retry("c0", Moment.from_seconds(500), now))
   changed = List
     .filled_by(earlier.size / page.page_size, number => number)
     .filter(number => page_of(earlier, number) != page_of(Fs.files["q/pages"], number))
@@ -211,7 +269,7 @@ test "any page that's put back as it was is found, even after another change" {
 
   put_back(earlier, changed[each(0..changed.size)])
   if each(false, true) {
-    _ = change("q", queue => queue.add("late", Moment.from_seconds(900)))
+    _ = change("q", queue => queue.add("late", Moment.from_seconds(900), none, now))
   }
 
   expect view("q", queue => queue.check()) fails Damaged { problem: "a page is out of date" }
@@ -233,7 +291,7 @@ test "a queue that has no total can be read, and gets one with its next change" 
   earlier = copy Fs.files["q/pages"]
   expect view("q", queue => queue.list()).size == 100
 
-  _ = change("q", queue => queue.retry("c0", Moment.from_seconds(-1)))
+  _ = change("q", queue => queue.retry("c0", Moment.from_seconds(-1), now))
   view("q", queue => queue.check())
   put_back(earlier, layout.place_of(0).page)
   expect view("q", queue => queue.check()) fails Damaged { problem: "a page is out of date" }
@@ -247,8 +305,8 @@ test "the page file's format stays as it is" {
   change(
     "q",
     queue => for number in 0..200 {
-      _ = queue.add("c{number}", Moment.from_seconds(number))
-      _ = queue.retry("c{number}", Moment.from_seconds(-number))
+      _ = queue.add("c{number}", Moment.from_seconds(number), none, now)
+      _ = queue.retry("c{number}", Moment.from_seconds(-number), now)
     },
   )
 
