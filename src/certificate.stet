@@ -75,59 +75,14 @@ pub proof fn replacing_repeats_nothing(
   }
 }
 
-// The name is queued exactly once, with this deadline and a count that's one higher than before.
-// No other certificate has come, gone or changed.
-pub spec fn is_retry(
-  before: [Certificate],
-  after: [Certificate],
-  name: Name,
-  deadline: Moment,
-) -> Bool {
-  opaque
-
-  times_queued(before, name) == 1
-    and times_queued(after, name) == 1
-    and (every was in before {
-      every now in after {
-        if was.name == name and now.name == name {
-          now.deadline == deadline and now.retries == was.retries + 1 and now.expiry == was.expiry
-        }
-      }
-    })
-    and every other: Certificate {
-      other.name == name or after.count_of(other) == before.count_of(other)
-    }
-}
-
-pub proof fn replacing_is_retry(
-  before: [Certificate],
-  after: [Certificate],
-  position: Size,
-  changed: Certificate,
-) {
-  claim if has_no_repeats(before)
-      and position < before.size
-      and before[position].name == changed.name
-      and changed.retries == before[position].retries + 1
-      and changed.expiry == before[position].expiry
-      and is_permutation(after, before.with_item_at(position, changed)) {
-    is_retry(before, after, changed.name, changed.deadline)
-  }
-}
-
-// Returns the certificate as it is after one more failed attempt.
-pub fn Certificate.retried(self, deadline: Moment) -> Certificate {
-  claim result.name == @name and result.deadline == deadline and result.retries == @retries + 1
-  claim result.expiry == @expiry
-
-  Certificate { ..self, deadline, retries: @retries + 1 }
-}
-
 pub fn Certificate.line(self) -> Text {
   var line = "{@name} {time.Timestamp.of(@deadline)} {@retries}"
   if @expiry is some(expiry) { line.add(" {time.Timestamp.of(expiry)}") }
   line
 }
+
+// A time after the year 9999 couldn't be printed.
+pub fn is_too_distant(moment: Moment) -> Bool { moment.ms() > time.max_millis }
 
 // Reads a date, which stands for the start of that day in UTC, an RFC 3339 time, or a length of
 // time from now, such as +6h.
@@ -136,8 +91,7 @@ pub fn parse_time(text: Str, now: Moment) -> Moment? {
     wait = try time.parse_duration(length)
     later = now + wait
 
-    // A time after the year 9999 couldn't be printed.
-    return if wait >= 0s and later.ms() <= time.max_millis { later } else { none }
+    return if wait >= 0s and not is_too_distant(later) { later } else { none }
   }
 
   if time.Date.parse(text) is some(date) { date.start_of_day() } else { time.parse(text) }

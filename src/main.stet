@@ -6,7 +6,7 @@ import ./certificate { Certificate, Entry, Name }
 import ./page { Damaged }
 import ./pager { Unconfirmed }
 import ./queue { Refusal }
-import ./schedule { Conflict }
+import ./schedule { Attempt, Conflict, TooDistant }
 
 // There's no way round the redo log.
 claim never uses files except [files.read, io.make_folders, io.lock, pager.write_through]
@@ -31,13 +31,14 @@ type Command =
   | add(name: Name, time: Text, expiry: Text?)  // queue a certificate
   // queue each line of standard input, as NAME TIME [EXPIRY], or none if one is refused
   | import_lines
-  | remove(name: Name)             // take a certificate off the queue
-  | retry(name: Name, time: Text)  // reschedule after a failed attempt, and raise the retry count
-  | show(name: Name)               // print one certificate
-  | next                           // print the certificate that's due soonest
-  | due(time: Text?)               // print those that are due by TIME, or by now, soonest first
-  | list                           // print them all, soonest first
-  | check                          // read every page, and report any damage
+  | remove(name: Name)  // take a certificate off the queue
+  // count a failed attempt, and reschedule for TIME or after a wait
+  | retry(name: Name, time: Text?)
+  | show(name: Name)  // print one certificate
+  | next              // print the certificate that's due soonest
+  | due(time: Text?)  // print those that are due by TIME, or by now, soonest first
+  | list              // print them all, soonest first
+  | check             // read every page, and report any damage
 
 Command is cli.Cli { import_lines as "import" }
 
@@ -95,8 +96,8 @@ fn run(folder: Path, options: Options) -> List<Certificate> {
     }
     :remove(name) => [queue.change(folder, renewals => renewals.remove(name))]
     :retry(name, time) => {
-      deadline = read_time(time, now)
-      [queue.reschedule(folder, name, deadline, now)]
+      attempt: Attempt = if time is some(text) { :retry_at(read_time(text, now)) } else { :retry }
+      [queue.reschedule(folder, name, attempt, now)]
     }
     :show(name) => [queue.view(folder, renewals => renewals.get(name))]
     :next => if queue.view(folder, renewals => renewals.next()) is some(next) { [next] } else { [] }
@@ -138,6 +139,7 @@ fn main() -> u8 {
       Refusal(refusal) => report(1, explain(refusal))
       Conflict(conflict) => report(1, explain_conflict(conflict))
       BadInput(input) => report(2, input.problem)
+      TooDistant(late) => report(2, "the deadline for {late.name} would be after the year 9999")
       io.Error(cause) => report(3, "{cause}")
       Damaged(damage) => report(4, "the queue is damaged: {damage.problem}")
       Unconfirmed(save) => report(5, "the change may or may not have been saved: {save.cause}")

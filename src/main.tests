@@ -144,6 +144,32 @@ test "a deadline can't be later than an expiry that's ahead" with scenarios {
   })
 }
 
+test "a retry with no time waits twice as long each time, up to a day" with scenarios {
+  with_queue(() => {
+    for earlier, at in ["01T01", "01T02", "01T04", "01T08", "01T16", "02T00", "02T00"] {
+      expect output_of("retry a --now 2027-03-01") == "a 2027-03-{at}:00:00Z {earlier + 1}\n"
+    }
+
+    expect_error("q retry x", 1, "x isn't queued")
+  })
+}
+
+test "a deadline that's worked out can't be after the year 9999" with scenarios {
+  with_queue(() => {
+    last = "9999-12-31T23:59:59.999999Z"
+    expect_error(
+      "q retry a --now 9999-12-31T23:00:00Z",
+      2,
+      "the deadline for a would be after the year 9999",
+    )
+    expect output_of("retry a --now 9999-12-31T22:59:59.999999Z") == "a {last} 1\n"
+
+    _ = output_of("add d 2027-01-01 {last}")
+    expect output_of("retry d --now 9999-12-31T23:59:00Z") == "d {last} 1 {last}\n"
+    expect run_command("q retry d --now {last}").exit_code == 2
+  })
+}
+
 test "a byte-order mark from a second file isn't part of a name" with scenarios {
   with_queue(() => {
     _ = output_of("import", "\u{feff}d 2026-01-01\r\n\u{feff}e 2026-02-01\r\n")

@@ -8,7 +8,7 @@ import ./index { Index }
 import ./layout
 import ./page { Damaged }
 import ./pager { Pager }
-import ./schedule { is_in_time }
+import ./schedule { Attempt, is_in_time, is_outcome }
 import ./slots
 import ./storage { Storage }
 
@@ -145,14 +145,14 @@ pub fn change<T: Owned, E>(
   outcome
 }
 
-// Makes a retry, as a change of its own. The claims are the spec's promise about a crash.
+// Records an attempt, as a change of its own. The claims are the spec's promise about a crash.
 //
 // Saving a log is the only step that changes what a crash can leave (see Storage). So it's enough
 // to say what each log would leave, and that covers any number of crashes during recovery too.
 pub fn reschedule(
   folder: Path,
   name: Name,
-  deadline: Moment,
+  attempt: Attempt,
   now: Moment,
   disk: ProofOnly<DiskModel> = placeholder(),
 ) -> Certificate {
@@ -160,28 +160,28 @@ pub fn reschedule(
     pages = recovered(storage.disk.pages, record)
     if storage.is_faithful and has_queue(disk) {
       disk.may_hold(pages)
-        or (is_queue(pages) and is_rescheduled(certificates_in(pages), disk, name, deadline))
+        or (is_queue(pages) and is_rescheduled(certificates_in(pages), disk, name, attempt, now))
     }
   }
 
-  // It only succeeds once the new pair has been committed, which leaves no other outcome.
+  // It only succeeds once the new values have been committed, which leaves no other outcome.
   claim if succeeds { Pager.commit returned _ }
   claim before Pager.commit(committed) {
     if committed.is_faithful() and has_queue(disk) {
-      is_rescheduled(certificates_in(committed.pages), disk, name, deadline)
+      is_rescheduled(certificates_in(committed.pages), disk, name, attempt, now)
     }
   }
 
-  // Its answer is the certificate that the retry queued.
+  // Its answer is the certificate that was queued.
   claim if succeeds {
-    last Queue.retry(_, _, _, _) returned retried and result == retried
+    last Queue.record(_, _, _, _) returned recorded and result == recorded
   }
 
   // This is `change` written out, so that the proof can follow it.
   var queue = open(folder, disk)
-  retried = queue.retry(name, deadline, now)
+  recorded = queue.record(name, attempt, now)
   save(queue)
-  retried
+  recorded
 }
 
 // This is a queue that the disk may have held, after one more attempt at this name.
@@ -189,12 +189,14 @@ spec fn is_rescheduled(
   certificates: [Certificate],
   disk: DiskModel,
   name: Name,
-  deadline: Moment,
+  attempt: Attempt,
+  now: Moment,
 ) -> Bool {
   opaque
 
   any log in disk.logs {
-    certificate.is_retry(certificates_in(recovered(disk.pages, log)), certificates, name, deadline)
+    before = certificates_in(recovered(disk.pages, log))
+    schedule.is_recorded(before, certificates, name, attempt, now)
   }
 }
 
@@ -399,27 +401,27 @@ pub fn Queue.remove(edit self, name: Name) -> Certificate {
   removed
 }
 
-// Records a failed attempt, and gives the certificate its new deadline.
-pub fn Queue.retry(edit self, name: Name, deadline: Moment, now: Moment) -> Certificate {
+// Records an attempt, and moves the certificate to its new deadline.
+pub fn Queue.record(edit self, name: Name, attempt: Attempt, now: Moment) -> Certificate {
   claim if @is_faithful() { (old self).is_faithful() }
-  claim if succeeds {
-    result.name == name and result.deadline == deadline and is_in_time(result, now)
-  }
-
+  claim if succeeds { result.name == name and is_in_time(result, now) }
+  claim if succeeds and attempt is :retry_at(deadline) { result.deadline == deadline }
   claim before heap.update(_, at, changed, _) {
-    last Queue.locate returned found and at == found.0 and changed == found.1.retried(deadline)
+    last Queue.locate returned found
+      and at == found.0
+      and is_outcome(found.1, changed, attempt, now)
   }
 
   claim if succeeds and @is_faithful() and (old self).is_sound() {
     @is_sound() and any position, was in old @certificates {
       was.name == name
-        and result.retries == was.retries + 1
+        and is_outcome(was, result, attempt, now)
         and is_permutation(@certificates, (old @certificates).with_item_at(position, result))
     }
   }
 
   claim if succeeds and @is_faithful() and (old self).is_sound() {
-    certificate.is_retry(old @certificates, @certificates, name, deadline)
+    schedule.is_recorded(old @certificates, @certificates, name, attempt, now)
   }
 
   claim if fails :not_queued(_) and @is_faithful() and (old self).is_sound() {
@@ -427,13 +429,19 @@ pub fn Queue.retry(edit self, name: Name, deadline: Moment, now: Moment) -> Cert
   }
 
   (position, current) = @locate(name)
-  retried = current.retried(deadline)
-  schedule.check_deadline(retried, now)
-  moves = heap.update(@header.size, position, retried, edit self)
+  recorded = schedule.record(current, attempt, now)
+  moves = heap.update(@header.size, position, recorded, edit self)
   @make(moves)
-  proof certificate.replacing_repeats_nothing(old @certificates, @certificates, position, retried)
-  proof certificate.replacing_is_retry(old @certificates, @certificates, position, retried)
-  retried
+  proof certificate.replacing_repeats_nothing(old @certificates, @certificates, position, recorded)
+  proof schedule.replacing_records(
+    old @certificates,
+    @certificates,
+    position,
+    recorded,
+    attempt,
+    now,
+  )
+  recorded
 }
 
 // Reads every page, and fails unless the heap is in order and the index agrees with it.

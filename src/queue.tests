@@ -19,13 +19,26 @@ fn Row.named(self, name: Name) -> Certificate {
   }
 }
 
+// The tests' expiries are even or close, so this is a whole number of seconds.
+fn Row.wait(self) -> Int {
+  var wait = 3600, doubled = 0
+  while doubled < @retries and wait < 86_400 {
+    (wait, doubled) = (min(wait * 2, 86_400), doubled + 1)
+  }
+
+  left = @expiry else return wait
+  if wait > left / 2 { wait = left / 2 }
+  if wait < 900 { wait = 900 }
+  if 0 < left and left < wait { left } else { wait }
+}
+
 fn Model.in_order(self) -> List<Certificate> {
   @entries
     .map((name, row) => row.named(name))
     .sorted_by(each_one => (each_one.deadline.micros(), each_one.name[..]))
 }
 
-type Action = add | remove | retry
+type Action = add | remove | retry | retry_later
 
 // Returns the name's new row, or none if it's removed.
 fn Model.answer(self, action: Action, name: Name, second: Int, expiry: Int?) -> Row? {
@@ -35,6 +48,7 @@ fn Model.answer(self, action: Action, name: Name, second: Int, expiry: Int?) -> 
     (_, none) => fail Refusal.not_queued(name)
     (:remove, some(_)) => return none
     (:retry, some(row)) => Row { ..row, deadline: second, retries: row.retries + 1 }
+    (:retry_later, some(row)) => Row { ..row, deadline: row.wait(), retries: row.retries + 1 }
   }
 
   if changed.expiry is some(end) and end > 0 and changed.deadline > end {
@@ -49,7 +63,8 @@ fn Queue.answer(edit self, action: Action, name: Name, second: Int, expiry: Int?
   match action {
     :add => @add(name, deadline, expiry.map(end => Moment.from_seconds(end)), now)
     :remove => @remove(name)
-    :retry => @retry(name, deadline, now)
+    :retry => @record(name, :retry_at(deadline), now)
+    :retry_later => @record(name, :retry, now)
   }
 }
 
@@ -127,8 +142,13 @@ test "a queue agrees with the model as it grows to four levels, shrinks and grow
     change(
       "q",
       queue => for _ in 0..1500 {
-        action = if rng.below(3) > 0 { favored } else { Action.all[rng.below(3)] }
-        expiry: Int? = if rng.below(3) > 0 { rng.below(400) - 100 } else { none }
+        action = if rng.below(3) > 0 { favored } else { Action.all[rng.below(Action.all.size)] }
+        expiry: Int? = if rng.below(3) > 0 {
+          (rng.below(400) - 100) * [1, 60][rng.below(2)]
+        } else {
+          none
+        }
+
         step(edit queue, edit model, action, "c{rng.below(600)}", rng.below(100), expiry)
       },
     )
@@ -203,7 +223,7 @@ test "a change to one of 3,000 certificates reads only a few of the 256 pages" {
   add_many(3000)
   expect Fs.files["q/pages"].size == 256 * page.page_size
   reads = Disk.read_at.calls.size
-  _ = change("q", queue => queue.retry("c0", Moment.from_seconds(5000), now))
+  _ = change("q", queue => queue.record("c0", :retry_at(Moment.from_seconds(5000)), now))
   expect 0 < Disk.read_at.calls.size - reads <= 10  // the header twice, and two for each level
 }
 
@@ -261,7 +281,7 @@ test "any page that's put back as it was is found, even after another change" {
   create("q")
   add_many(100)
   earlier = copy Fs.files["q/pages"]
-  _ = change("q", queue => queue.retry("c0", Moment.from_seconds(500), now))
+  _ = change("q", queue => queue.record("c0", :retry_at(Moment.from_seconds(500)), now))
   changed = List
     .filled_by(earlier.size / page.page_size, number => number)
     .filter(number => page_of(earlier, number) != page_of(Fs.files["q/pages"], number))
@@ -291,7 +311,7 @@ test "a queue that has no total can be read, and gets one with its next change" 
   earlier = copy Fs.files["q/pages"]
   expect view("q", queue => queue.list()).size == 100
 
-  _ = change("q", queue => queue.retry("c0", Moment.from_seconds(-1), now))
+  _ = change("q", queue => queue.record("c0", :retry_at(Moment.from_seconds(-1)), now))
   view("q", queue => queue.check())
   put_back(earlier, layout.place_of(0).page)
   expect view("q", queue => queue.check()) fails Damaged { problem: "a page is out of date" }
@@ -306,7 +326,7 @@ test "the page file's format stays as it is" {
     "q",
     queue => for number in 0..200 {
       _ = queue.add("c{number}", Moment.from_seconds(number), none, now)
-      _ = queue.retry("c{number}", Moment.from_seconds(-number), now)
+      _ = queue.record("c{number}", :retry_at(Moment.from_seconds(-number)), now)
     },
   )
 

@@ -1,0 +1,134 @@
+// The rules for a certificate's deadline, and what an attempt to renew it changes. An expiry is
+// ahead if it's later than now.
+import ./certificate { Certificate, Name, has_no_repeats, is_too_distant, times_queued }
+
+const first_wait = 1h
+const longest_wait = 24h
+const shortest_wait = 15m
+
+// How an attempt went. After a failure, the next deadline is either given or worked out.
+pub type Attempt = retry_at(deadline: Moment) | retry
+
+// The request doesn't fit the certificate's expiry, so nothing was changed.
+pub type Conflict = deadline_after_expiry(Name)
+
+// The deadline that was worked out is after the year 9999.
+pub data TooDistant { name: Name }
+
+// It will be offered before it expires, unless it has expired already.
+pub spec fn is_in_time(certificate: Certificate, now: Moment) -> Bool {
+  if certificate.expiry is some(expiry) and expiry > now { certificate.deadline <= expiry }
+}
+
+pub fn check_deadline(certificate: Certificate, now: Moment) {
+  claim succeeds == is_in_time(certificate, now)
+
+  if certificate.expiry is some(expiry) and now < expiry < certificate.deadline {
+    fail Conflict.deadline_after_expiry(certificate.name)
+  }
+}
+
+// Returns the certificate as it is after the attempt.
+pub fn record(was: Certificate, attempt: Attempt, now: Moment) -> Certificate {
+  claim if succeeds { is_outcome(was, result, attempt, now) }
+  claim fails == match attempt {
+    :retry_at(deadline) => not is_in_time(Certificate { ..was, deadline }, now)
+    :retry => retry_micros(was, now) >= 253_402_300_800_000_000  // the year 10000
+  }
+
+  // No attempt lets it expire before it's offered again, and no failure changes when it expires.
+  claim if succeeds { is_in_time(result, now) and result.expiry == was.expiry }
+
+  // A deadline that's worked out is never in the past, so a loop that takes what's due moves on.
+  claim if succeeds and attempt is :retry { now < result.deadline <= now + 24h }
+
+  match attempt {
+    :retry_at(deadline) => retried(was, deadline, now)
+    :retry => {
+      deadline = retry_deadline(was, now)
+      if is_too_distant(deadline) { fail TooDistant { name: was.name } }
+      retried(was, deadline, now)
+    }
+  }
+}
+
+fn retried(was: Certificate, deadline: Moment, now: Moment) -> Certificate {
+  changed = Certificate { ..was, deadline, retries: was.retries + 1 }
+  check_deadline(changed, now)
+  changed
+}
+
+fn retry_deadline(was: Certificate, now: Moment) -> Moment {
+  // Five doublings already pass the longest wait.
+  wait = min(first_wait * (1 << min(was.retries, 5)), longest_wait)
+  expiry = was.expiry else return now + wait
+  deadline = now + max(min(wait, (expiry - now) / 2), shortest_wait)
+  if expiry > now { min(deadline, expiry) } else { deadline }
+}
+
+// The ticket's three steps for a retry with no time, in microseconds.
+spec fn retry_micros(was: Certificate, now: Moment) -> Int {
+  hours = if was.retries < 5 { [1, 2, 4, 8, 16][was.retries] } else { 24 }
+  usual = hours * 3_600_000_000
+  expiry = was.expiry else return now.micros() + usual
+  left = expiry.micros() - now.micros()
+  wait = if left < 1_800_000_000 { 900_000_000 } else { min(usual, left / 2) }
+  now.micros() + if 0 < left < wait { left } else { wait }
+}
+
+// The attempt turns `was` into `changed`. This gives every field, so it allows no mix of the two.
+pub spec fn is_outcome(
+  was: Certificate,
+  changed: Certificate,
+  attempt: Attempt,
+  now: Moment,
+) -> Bool {
+  opaque
+
+  claim if result { changed.name == was.name }
+
+  is_retry = changed.retries == was.retries + 1 and changed.expiry == was.expiry
+  changed.name == was.name and match attempt {
+    :retry_at(deadline) => is_retry and changed.deadline == deadline
+    :retry => is_retry and changed.deadline.micros() == retry_micros(was, now)
+  }
+}
+
+// The name is queued exactly once, as the attempt leaves it. No other certificate has come, gone or
+// changed.
+pub spec fn is_recorded(
+  before: [Certificate],
+  after: [Certificate],
+  name: Name,
+  attempt: Attempt,
+  now: Moment,
+) -> Bool {
+  opaque
+
+  times_queued(before, name) == 1
+    and times_queued(after, name) == 1
+    and (every was in before {
+      every changed in after {
+        if was.name == name and changed.name == name { is_outcome(was, changed, attempt, now) }
+      }
+    })
+    and every other: Certificate {
+      other.name == name or after.count_of(other) == before.count_of(other)
+    }
+}
+
+pub proof fn replacing_records(
+  before: [Certificate],
+  after: [Certificate],
+  position: Size,
+  changed: Certificate,
+  attempt: Attempt,
+  now: Moment,
+) {
+  claim if has_no_repeats(before)
+      and position < before.size
+      and is_outcome(before[position], changed, attempt, now)
+      and is_permutation(after, before.with_item_at(position, changed)) {
+    is_recorded(before, after, changed.name, attempt, now)
+  }
+}
