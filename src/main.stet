@@ -34,11 +34,12 @@ type Command =
   | remove(name: Name)  // take a certificate off the queue
   // count a failed attempt, and reschedule for TIME or after a wait
   | retry(name: Name, time: Text?)
-  | show(name: Name)  // print one certificate
-  | next              // print the certificate that's due soonest
-  | due(time: Text?)  // print those that are due by TIME, or by now, soonest first
-  | list              // print them all, soonest first
-  | check             // read every page, and report any damage
+  | renewed(name: Name, expiry: Text)  // record a success, and reschedule by the new expiry
+  | show(name: Name)                   // print one certificate
+  | next                               // print the certificate that's due soonest
+  | due(time: Text?)                   // print those that are due by TIME, or by now, soonest first
+  | list                               // print them all, soonest first
+  | check                              // read every page, and report any damage
 
 Command is cli.Cli { import_lines as "import" }
 
@@ -99,6 +100,9 @@ fn run(folder: Path, options: Options) -> List<Certificate> {
       attempt: Attempt = if time is some(text) { :retry_at(read_time(text, now)) } else { :retry }
       [queue.reschedule(folder, name, attempt, now)]
     }
+    :renewed(name, expiry) => [
+      queue.reschedule(folder, name, :renewed(read_time(expiry, now)), now),
+    ]
     :show(name) => [queue.view(folder, renewals => renewals.get(name))]
     :next => if queue.view(folder, renewals => renewals.next()) is some(next) { [next] } else { [] }
     :due(time) => {
@@ -125,6 +129,8 @@ fn explain(refusal: Refusal) -> Text {
 fn explain_conflict(conflict: Conflict) -> Text {
   match conflict {
     :deadline_after_expiry(name) => "the deadline for {name} would be later than its expiry"
+    :expiry_not_ahead(name) => "the new expiry for {name} has to be later than now"
+    :same_expiry(name) => "{name} already has that expiry"
   }
 }
 

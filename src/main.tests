@@ -170,6 +170,37 @@ test "a deadline that's worked out can't be after the year 9999" with scenarios 
   })
 }
 
+test "a renewal sets the expiry, the count and the deadline" with scenarios {
+  with_queue(() => {
+    _ = output_of("retry a")
+    expect output_of("renewed a +90d --now 2027-01-01")
+      == "a 2027-03-02T00:00:00Z 0 2027-04-01T00:00:00Z\n"
+    expect output_of("next") == "b 2027-02-01T00:00:00Z 0\n"
+
+    earlier = "a 2027-01-03T00:00:00Z 0 2027-01-04T00:00:00Z\n"
+    expect output_of("renewed a 2027-01-04 --now 2027-01-01") == earlier
+    expect output_of("next") == earlier
+  })
+}
+
+test "a renewal that's refused changes nothing" with scenarios {
+  with_queue(() => {
+    _ = output_of("renewed a 2027-04-01 --now 2027-01-01")
+    before = scenarios.read_file_bytes("q/pages")
+    expect_error("q renewed x +1h", 1, "x isn't queued")
+    for expiry in ["+0s", "2000-01-01"] {
+      expect_error("q renewed a {expiry}", 1, "the new expiry for a has to be later than now")
+    }
+
+    for now in ["2027-01-02", "2028-01-01"] {
+      expect_error("q renewed a 2027-04-01 --now {now}", 1, "a already has that expiry")
+    }
+
+    for bad in ["", "soon", "+9000y"] { expect run_command("q renewed a {bad}").exit_code == 2 }
+    expect scenarios.read_file_bytes("q/pages") == before
+  })
+}
+
 test "a byte-order mark from a second file isn't part of a name" with scenarios {
   with_queue(() => {
     _ = output_of("import", "\u{feff}d 2026-01-01\r\n\u{feff}e 2026-02-01\r\n")

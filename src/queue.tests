@@ -38,7 +38,10 @@ fn Model.in_order(self) -> List<Certificate> {
     .sorted_by(each_one => (each_one.deadline.micros(), each_one.name[..]))
 }
 
-type Action = add | remove | retry | retry_later
+type Action = add | remove | retry | retry_later | renewed
+
+// Two thirds of this is a whole number of seconds.
+fn renewed_until(second: Int) -> Int { second * 3 }
 
 // Returns the name's new row, or none if it's removed.
 fn Model.answer(self, action: Action, name: Name, second: Int, expiry: Int?) -> Row? {
@@ -49,6 +52,12 @@ fn Model.answer(self, action: Action, name: Name, second: Int, expiry: Int?) -> 
     (:remove, some(_)) => return none
     (:retry, some(row)) => Row { ..row, deadline: second, retries: row.retries + 1 }
     (:retry_later, some(row)) => Row { ..row, deadline: row.wait(), retries: row.retries + 1 }
+    (:renewed, some(row)) => {
+      end = renewed_until(second)
+      if row.expiry == end { fail schedule.Conflict.same_expiry(name) }
+      if end <= 0 { fail schedule.Conflict.expiry_not_ahead(name) }
+      Row { deadline: end - end / 3, expiry: end }
+    }
   }
 
   if changed.expiry is some(end) and end > 0 and changed.deadline > end {
@@ -65,6 +74,7 @@ fn Queue.answer(edit self, action: Action, name: Name, second: Int, expiry: Int?
     :remove => @remove(name)
     :retry => @record(name, :retry_at(deadline), now)
     :retry_later => @record(name, :retry, now)
+    :renewed => @record(name, :renewed(Moment.from_seconds(renewed_until(second))), now)
   }
 }
 
@@ -227,6 +237,14 @@ test "a change to one of 3,000 certificates reads only a few of the 256 pages" {
   expect 0 < Disk.read_at.calls.size - reads <= 10  // the header twice, and two for each level
 }
 
+test "expiries cost a retry or a renewal at most one more page for each level" {
+  create("q")
+  add_many(3000, now + 100h)
+  reads = Disk.read_at.calls.size
+  _ = reschedule("q", "c0", each(:retry_at(now + 2h), :retry, :renewed(now + 200h)), now)
+  expect 0 < Disk.read_at.calls.size - reads <= 14
+}
+
 table Flaw     | problem: Str {
   out_of_order | "b is out of order"
   queued_twice | "the index doesn't lead to a"
@@ -268,11 +286,11 @@ fn put_back(earlier: [u8], number: Int) {
   )
 }
 
-fn add_many(count: Int) {
+fn add_many(count: Int, expiry: Moment? = none) {
   change(
     "q",
     queue => for number in 0..count {
-      _ = queue.add("c{number}", Moment.from_seconds(number), none, now)
+      _ = queue.add("c{number}", Moment.from_seconds(number), expiry, now)
     },
   )
 }

@@ -7,10 +7,10 @@ const longest_wait = 24h
 const shortest_wait = 15m
 
 // How an attempt went. After a failure, the next deadline is either given or worked out.
-pub type Attempt = retry_at(deadline: Moment) | retry
+pub type Attempt = retry_at(deadline: Moment) | retry | renewed(expiry: Moment)
 
 // The request doesn't fit the certificate's expiry, so nothing was changed.
-pub type Conflict = deadline_after_expiry(Name)
+pub type Conflict = deadline_after_expiry(Name) | expiry_not_ahead(Name) | same_expiry(Name)
 
 // The deadline that was worked out is after the year 9999.
 pub data TooDistant { name: Name }
@@ -34,13 +34,18 @@ pub fn record(was: Certificate, attempt: Attempt, now: Moment) -> Certificate {
   claim fails == match attempt {
     :retry_at(deadline) => not is_in_time(Certificate { ..was, deadline }, now)
     :retry => retry_micros(was, now) >= 253_402_300_800_000_000  // the year 10000
+    :renewed(expiry) => expiry <= now or was.expiry == expiry
   }
 
   // No attempt lets it expire before it's offered again, and no failure changes when it expires.
-  claim if succeeds { is_in_time(result, now) and result.expiry == was.expiry }
+  claim if succeeds { is_in_time(result, now) }
+  claim if succeeds and attempt is not :renewed(_) { result.expiry == was.expiry }
 
   // A deadline that's worked out is never in the past, so a loop that takes what's due moves on.
   claim if succeeds and attempt is :retry { now < result.deadline <= now + 24h }
+
+  // A renewal always leaves some time to make the next one.
+  claim if succeeds and attempt is :renewed(expiry) { now <= result.deadline < expiry }
 
   match attempt {
     :retry_at(deadline) => retried(was, deadline, now)
@@ -48,6 +53,12 @@ pub fn record(was: Certificate, attempt: Attempt, now: Moment) -> Certificate {
       deadline = retry_deadline(was, now)
       if is_too_distant(deadline) { fail TooDistant { name: was.name } }
       retried(was, deadline, now)
+    }
+    :renewed(expiry) => {
+      if was.expiry == expiry { fail Conflict.same_expiry(was.name) }
+      if expiry <= now { fail Conflict.expiry_not_ahead(was.name) }
+      wait = (expiry - now).micros() * 2 / 3 * 1us
+      Certificate { name: was.name, deadline: now + wait, retries: 0, expiry }
     }
   }
 }
@@ -91,6 +102,10 @@ pub spec fn is_outcome(
   changed.name == was.name and match attempt {
     :retry_at(deadline) => is_retry and changed.deadline == deadline
     :retry => is_retry and changed.deadline.micros() == retry_micros(was, now)
+    :renewed(expiry) => {
+      two_thirds = (now.micros() + 2 * expiry.micros()).floor_div(3)
+      changed.expiry == expiry and changed.retries == 0 and changed.deadline.micros() == two_thirds
+    }
   }
 }
 

@@ -22,3 +22,14 @@ test "the wait is never under 15 minutes, unless that would pass the expiry" {
   left = each(15m - 1us, 1us)
   expect wait_after(retries, left) == left
 }
+
+fn wait_after_renewal(from: Moment, lifetime: Duration) -> Duration {
+  record(Certificate { name: "a", deadline: now }, :renewed(from + lifetime), from).deadline - from
+}
+
+test "a renewal waits two thirds of the lifetime, rounded down, even before 1970" {
+  from = each(now, Moment.from_seconds(-62_167_219_200))
+  expect [1us, 2us, 3us, 4us, 5us].map(lifetime => wait_after_renewal(from, lifetime))
+    == [0us, 1us, 2us, 2us, 3us]
+  expect wait_after_renewal(from, 60_000_000h + 2us) == 40_000_000h + 1us
+}
