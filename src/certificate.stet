@@ -31,6 +31,25 @@ pub proof fn ties_are_settled(a: Certificate, b: Certificate) {
   claim if a.name != b.name { a.comes_before(b) != b.comes_before(a) }
 }
 
+pub fn Certificate.expires_by(self, by: Moment) -> Bool {
+  claim result == (@expiry is some(expiry) and expiry <= by)
+
+  expiry = @expiry else return false
+  expiry <= by
+}
+
+// The earlier expiry goes first, and names settle a tie. Those that never expire go last.
+pub fn Certificate.expires_before(self, other: Certificate) -> Bool {
+  claim if @expiry is some(mine) and other.expiry is some(theirs) {
+    result == (mine < theirs or (mine == theirs and @name < other.name))
+  }
+
+  if @expiry == other.expiry { return @name < other.name }
+  mine = @expiry else return false
+  theirs = other.expiry else return true
+  mine < theirs
+}
+
 pub spec fn times_queued(certificates: [Certificate], name: Name) -> Int {
   certificates.count(queued => queued.name == name)
 }

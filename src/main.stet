@@ -35,11 +35,12 @@ type Command =
   // count a failed attempt, and reschedule for TIME or after a wait
   | retry(name: Name, time: Text?)
   | renewed(name: Name, expiry: Text)  // record a success, and reschedule by the new expiry
-  | show(name: Name)                   // print one certificate
-  | next                               // print the certificate that's due soonest
-  | due(time: Text?)                   // print those that are due by TIME, or by now, soonest first
-  | list                               // print them all, soonest first
-  | check                              // read every page, and report any damage
+  | show(name: Name)  // print one certificate
+  | next  // print the certificate that's due soonest
+  | due(time: Text?)  // print those that are due by TIME, or by now, soonest first
+  | expiring(time: Text?)  // print those that expire by TIME, or by now, earliest expiry first
+  | list  // print them all, soonest first
+  | check  // read every page, and report any damage
 
 Command is cli.Cli { import_lines as "import" }
 
@@ -108,6 +109,10 @@ fn run(folder: Path, options: Options) -> List<Certificate> {
     :due(time) => {
       by = read_time_or_now(time, now)
       queue.view(folder, renewals => renewals.due(by))
+    }
+    :expiring(time) => {
+      by = read_time_or_now(time, now)
+      queue.view(folder, renewals => renewals.expiring(by))
     }
     :list => queue.view(folder, renewals => renewals.list())
     :check => {

@@ -201,6 +201,59 @@ test "a renewal that's refused changes nothing" with scenarios {
   })
 }
 
+test "expiring goes by expiry and name, whatever has happened to the deadlines" with scenarios {
+  with_queue(() => {
+    expect output_of("expiring 9999-12-31") == ""
+    _ = output_of("import", "f 2026-01-01 2027-06-01\ne 2026-02-01 2027-06-01\n")
+    _ = output_of("add d 2026-01-01 2027-07-01")
+    e = output_of("retry e 2030-01-01 --now 2027-06-01")
+    f = output_of("retry f --now 2027-05-01")
+    d = output_of("show d")
+    expect output_of("expiring --now 2027-05-31T23:59:59.999999Z") == ""
+    expect output_of("expiring --now 2027-06-01") == e + f
+    expect output_of("expiring 2027-06-01 --now 2040-01-01") == e + f
+    expect output_of("expiring +30d --now 2027-06-01") == e + f + d
+    expect run_command("q expiring soon").exit_code == 2
+  })
+}
+
+test "a round of failures, a renewal and what's expiring" with scenarios {
+  scenarios.run(main, autostart: false, () => {
+    now = "--now 2027-03-01T00:00:00Z"
+    entries = """
+      shop.example 2027-02-01 2027-03-01T01:20:00Z
+      mail.example 2027-02-20 +10m
+      api.example 2027-02-25 2027-03-08
+      plain.example 2027-02-26
+      old.example +2d 2027-02-27
+      far.example 2027-03-02 2027-03-08T00:00:01Z
+      Admin.example 2027-03-08 2027-03-08
+      """
+    expect output_of("init") == "" and output_of("import {now}", entries + "\n") == ""
+    expect output_of("retry shop.example {now}")
+      == "shop.example 2027-03-01T00:40:00Z 1 2027-03-01T01:20:00Z\n"
+    mail = "mail.example 2027-03-01T00:10:00Z 1 2027-03-01T00:10:00Z\n"
+    expect output_of("retry mail.example {now}") == mail
+    expect_error(
+      "q retry api.example +8d {now}",
+      1,
+      "the deadline for api.example would be later than its expiry",
+    )
+    expect output_of("renewed shop.example 2027-05-30T00:40:00Z --now 2027-03-01T00:40:00Z")
+      == "shop.example 2027-04-30T00:40:00Z 0 2027-05-30T00:40:00Z\n"
+    expect_error(
+      "q renewed shop.example 2027-05-30T02:40:00+02:00 --now 2027-03-02",
+      1,
+      "shop.example already has that expiry",
+    )
+    expect output_of("expiring +7d {now}")
+      == "old.example 2027-03-03T00:00:00Z 0 2027-02-27T00:00:00Z\n"
+        + mail
+        + "Admin.example 2027-03-08T00:00:00Z 0 2027-03-08T00:00:00Z\n"
+        + "api.example 2027-02-25T00:00:00Z 0 2027-03-08T00:00:00Z\n"
+  })
+}
+
 test "a byte-order mark from a second file isn't part of a name" with scenarios {
   with_queue(() => {
     _ = output_of("import", "\u{feff}d 2026-01-01\r\n\u{feff}e 2026-02-01\r\n")
@@ -287,14 +340,14 @@ test "damage is reported" with scenarios {
   })
 }
 
-test "list and check report a page that has gone back to what it was" with scenarios {
+test "list, expiring and check report a page that has gone back to what it was" with scenarios {
   with_queue(() => {
     earlier = scenarios.read_file_bytes("q/pages") else panic("init makes this file")
     _ = output_of("retry a {each("2027-03-01", "2027-01-02")}")  // Only the first moves it.
     var pages = scenarios.read_file_bytes("q/pages") else panic("init makes this file")
     pages[2 * 4096..3 * 4096].copy_from(earlier[2 * 4096..3 * 4096])
     scenarios.write_file("q/pages", pages)
-    for command in ["list", "check"] {
+    for command in ["list", "expiring", "check"] {
       expect_error("q {command}", 4, "the queue is damaged: a page is out of date")
     }
   })

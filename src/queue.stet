@@ -293,13 +293,36 @@ pub fn Queue.due(edit self, by: Moment) -> List<Certificate> {
   heap.due(@header.size, by, edit self)
 }
 
-// This has to read most of the file anyway, so it makes sure that no page is out of date.
 pub fn Queue.list(edit self) -> List<Certificate> {
   claim @certificates == old @certificates
   claim if succeeds and @is_faithful() and (old self).is_sound() {
     is_permutation(result, @certificates)
       and every at in 1..result.size { not result[at].comes_before(result[at - 1]) }
   }
+
+  var all = @read_all()
+  all.sort_with((a, b) => a.comes_before(b))
+  all
+}
+
+// Returns the certificates that expire at or before a time, earliest expiry first.
+pub fn Queue.expiring(edit self, by: Moment) -> List<Certificate> {
+  claim @certificates == old @certificates
+  claim if succeeds and @is_faithful() and (old self).is_sound() {
+    is_permutation(result, @certificates.filter(queued => queued.expires_by(by)))
+      and every at in 1..result.size { not result[at].expires_before(result[at - 1]) }
+  }
+
+  var found = @read_all()
+  found.retain(queued => queued.expires_by(by))
+  found.sort_with((a, b) => a.expires_before(b))
+  found
+}
+
+// This has to read most of the file anyway, so it makes sure that no page is out of date.
+fn Queue.read_all(edit self) -> List<Certificate> {
+  claim @only_read_since(old self)
+  claim if succeeds and @is_faithful() and @is_stored() { result == @certificates }
 
   @pager.check()
   var all = List<Certificate>()
@@ -309,7 +332,6 @@ pub fn Queue.list(edit self) -> List<Certificate> {
     all.push(slots.get(edit @pager, position))
   }
 
-  all.sort_with((a, b) => a.comes_before(b))
   all
 }
 

@@ -118,6 +118,13 @@ fn expect_same(model: Model) {
     for second in [-3, -1, 0, 1, 50, 100] {
       expect queue.due(Moment.from_seconds(second))
         == expected.filter(certificate => certificate.deadline.seconds() <= second)
+      expiring = model.entries.filter_map((name, row) => {
+        end = try row.expiry
+        if end <= second { (end, copy name) } else { none }
+      })
+
+      expect queue.expiring(Moment.from_seconds(second))
+        == expiring.sorted().map(((_, name)) => model.entries[name].named(name))
     }
 
     for certificate in expected { expect queue.get(certificate.name) == certificate }
