@@ -475,6 +475,42 @@ test "whatever fails, a change is made whole or not at all" with scenarios {
   })
 }
 
+// Each of these moves c0 to a position whose expiry is on another page.
+table Reschedule | arguments: Str {
+  retry_at       | "q retry c0 2200-01-01 --now 2190-01-01"
+  retry          | "q retry c0 --now 2190-01-01"
+  renewed        | "q renewed c0 2400-01-01 --now 2190-01-01"
+}
+
+test "whatever fails, a deadline, a count and an expiry change together or not at all"
+    with scenarios {
+  set_time_limit(120s)
+  reschedule = each(Reschedule.all)
+  scenarios.run(main, autostart: false, () => {
+    _ = output_of("init")
+
+    // The soonest child of position 0 is 3, and the soonest child of that is 46.
+    entries = List.filled_by(47, n => {
+      year = if n == 0 { 2100 } else if n == 3 { 2101 } else { 2102 + n }
+      "c{n} {year}-01-01 {2300 + n}-01-01\n"
+    })
+
+    _ = output_of("import", entries.join(""))
+    _ = output_of("retry c0 2100-01-01")
+    check_all_or_nothing(reschedule.arguments, reads: ["q list", "q check"])
+  })
+}
+
+test "whatever fails, a queue from before expiries gets its first one or is as it was"
+    with scenarios {
+  set_time_limit(120s)
+  with_old_queue(() => {
+    check_all_or_nothing("q renewed logged 2400-01-01 --now 2190-01-01", reads: [
+      "q list", "q check",
+    ])
+  })
+}
+
 test "an interrupted retry leaves the old pair or the new, and what was shown lasts"
     with scenarios {
   set_time_limit(120s)
@@ -498,6 +534,7 @@ test "whatever fails, init makes an empty queue or none" with scenarios {
 
 table Concurrent | arguments: Str {
   retry          | "q retry a 2027-04-01"
+  renewed        | "q renewed a 2027-03-01 --now 2027-01-01"
   add            | "q add d 2026-01-01"
   remove         | "q remove a"
   list           | "q list"
@@ -515,5 +552,15 @@ test "retries at the same time are all counted" with scenarios {
     lines = simulate(only: [], () => tasks.map_index(3, _ => output_of("retry a 2027-04-01")))
     expect lines.sorted() == List.filled_by(3, n => "a 2027-04-01T00:00:00Z {n + 1}\n")
     expect output_of("show a") == "a 2027-04-01T00:00:00Z 3\n"
+  })
+}
+
+test "retries at the same time each wait by their own count, and one renewal of three is made"
+    with scenarios {
+  with_queue(() => {
+    lines = simulate(only: [], () => tasks.map_index(3, _ => output_of("retry a --now 2027-04-01")))
+    expect lines.sorted() == List.filled_by(3, n => "a 2027-04-01T0{1 << n}:00:00Z {n + 1}\n")
+    codes = tasks.map_index(3, _ => run_command("q renewed a 2999-01-01").exit_code)
+    expect codes.sorted() == [0, 1, 1]
   })
 }

@@ -1,9 +1,10 @@
 #!/usr/bin/env python3
-"""Kills the built program at random moments as it reschedules, and as it recovers."""
+"""Kills the built program at random moments as it retries and renews, and as it recovers."""
 import os
 import random
 import subprocess
 import time
+from datetime import datetime, timedelta
 
 COMMAND = [os.environ["PROGRAM"], "q"]
 rng = random.Random(1)
@@ -26,23 +27,48 @@ def run_and_kill(longest, *arguments):
 
 
 def any_deadline():
-    return f"{rng.randrange(2027, 2100)}-01-01T00:00:00Z"
+    return datetime(rng.randrange(2027, 2100), 1, 1)
+
+
+def any_expiry():
+    return rng.choice([None, datetime(rng.randrange(2101, 2200), 1, 1)])
+
+
+def words(*values):
+    given = [value for value in values if value is not None]
+    return [f"{v.isoformat()}Z" if isinstance(v, datetime) else str(v) for v in given]
+
+
+def any_attempt(name, count, expiry):
+    """Returns a command, and the deadline, count and expiry that it should leave."""
+    now = any_deadline()
+    kind = rng.randrange(3)
+    if kind == 0:
+        deadline = any_deadline()
+        return words("retry", name, deadline, "--now", now), (deadline, count + 1, expiry)
+    if kind == 1:
+        deadline = now + timedelta(hours=min(2**count, 24))
+        return words("retry", name, "--now", now), (deadline, count + 1, expiry)
+    expiry = datetime(2200, 1, 1) + timedelta(minutes=rng.randrange(10**8))
+    return words("renewed", name, expiry, "--now", now), (now + (expiry - now) * 2 / 3, 0, expiry)
 
 
 def listing(queue):
-    rows = sorted((deadline, name, count) for name, (deadline, count) in queue.items())
-    return "".join(f"{name} {deadline} {count}\n" for deadline, name, count in rows)
+    names = sorted(queue, key=lambda name: (queue[name][0], name))
+    return "".join(" ".join(words(name, *queue[name])) + "\n" for name in names)
 
 
-queue = {f"host{number}.example": (any_deadline(), 0) for number in range(2000)}
+queue = {f"host{number}.example": (any_deadline(), 0, any_expiry()) for number in range(2000)}
 run("init")
-run("import", input="".join(f"{name} {deadline}\n" for name, (deadline, _) in queue.items()))
+lines = [" ".join(words(name, deadline, expiry)) for name, (deadline, _, expiry) in queue.items()]
+run("import", input="\n".join(lines))
 
 longest, recoveries = 0.01, 0
 for _ in range(200):
-    name, deadline = run("next").split()[0], any_deadline()
-    retried = {**queue, name: (deadline, queue[name][1] + 1)}
-    was_done = run_and_kill(longest, "retry", name, deadline)
+    name = run("next").split()[0]
+    command, outcome = any_attempt(name, *queue[name][1:])
+    changed = {**queue, name: outcome}
+    was_done = run_and_kill(longest, *command)
     if os.path.exists("q/redo.log"):
         recoveries += 1
         run_and_kill(longest, "next")
@@ -51,8 +77,8 @@ for _ in range(200):
     longest = min(longest * (0.8 if was_done else 1.05), 0.2)
 
     found = run("list")
-    if found == listing(retried):
-        queue = retried
+    if found == listing(changed):
+        queue = changed
     else:
         assert not was_done and found == listing(queue), name
 

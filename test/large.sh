@@ -27,3 +27,19 @@ done
 "$PROGRAM" q add urgent.example 2000-01-01 > added
 "$PROGRAM" q next | cmp - added
 "$PROGRAM" q check
+
+# As many again, with expiries, half of which have passed.
+awk '{ printf "x%s %s %d-01-01T00:00:00Z\n", $1, $2, NR % 2 ? 2200 + NR % 89 : 1900 + NR % 83 }' \
+  entries > with_expiries
+"$PROGRAM" q import < with_expiries
+awk '{ print $1, $2, 0, $3 }' with_expiries | sort -k4,4 -k1,1 > by_expiry
+"$PROGRAM" q expiring 9999-12-31 | cmp - by_expiry
+"$PROGRAM" q expiring --now 2100-01-01 > expired
+awk '$4 < "2100"' by_expiry | cmp - expired
+
+name=xhost0.example
+[ "$("$PROGRAM" q retry $name --now 2100-01-01)" = "$name 2100-01-01T01:00:00Z 1 2201-01-01T00:00:00Z" ]
+"$PROGRAM" q renewed $name +3d --now 1800-01-01 > renewed
+"$PROGRAM" q expiring 1899-01-01 | cmp - renewed
+"$PROGRAM" q next | cmp - renewed
+"$PROGRAM" q check
