@@ -200,6 +200,7 @@ fn set_link(edit pager: Pager, number: Size, at: Size, link: Link, count: Size) 
     bucket = page_at(pager.pages, number)
     number < pager.pages.size
       and pager.pages == (old pager).pages.with_item_at(number, bucket)
+      and layout.expiries_in(bucket) == layout.expiries_in((old pager).pages[number])
       and links_of(bucket).size == count
       and every other in 0..count {
         links_of(bucket)[other]
