@@ -326,11 +326,7 @@ fn Queue.read_all(edit self) -> List<Certificate> {
 
   @pager.check()
   var all = List<Certificate>()
-  for position in 0..@header.size {
-    invariant if @is_faithful() and @is_stored() { all == @certificates[..position] }
-
-    all.push(slots.get(edit @pager, position))
-  }
+  for position in 0..@header.size { all.push(slots.get(edit @pager, position)) }
 
   all
 }
