@@ -1,16 +1,18 @@
 # Notes
 
 ## Open questions about the spec
-- **What does `renewed` say when EXPIRY is the one that the certificate has, and has passed too?**
-  Both refusals fit. Here it says "already", since that command may be a late repeat of one that
-  was killed. So "already" doesn't mean that the certificate is still valid.
+- **What should `set-expiry` do when the new expiry is ahead, but earlier than the deadline?** Its
+  ticket says to keep the deadline, but that would break rule 9: the certificate would run out
+  before it was due. Here the rule wins, and the deadline becomes the expiry itself, as it does in
+  `retry NAME`. Refusing, as `add` does, would keep the rule too, but would leave the true expiry
+  unrecorded for just the certificates that are most at risk.
 
 ## Rules that must always hold
 1. The certificate that I'm offered next is the one due soonest, and ties always go the same way.
 2. Every certificate that I added and haven't removed is queued exactly once.
-3. If `renewed` or either `retry` is killed, or the recovery after it is, the certificate is queued
-   exactly once, with its old deadline, count and expiry or its new ones, and never a mix. No other
-   certificate changes. Every other change is all or nothing too.
+3. If `set-expiry`, `renewed` or either `retry` is killed, or the recovery after it is, the
+   certificate is queued exactly once, either as it was or as the command would have printed it, and
+   never a mix. No other certificate changes. Every other change is all or nothing too.
 4. A change that was reported as done is never lost, even if the power fails.
 5. No page is touched until the change is safe in the redo log, and the log isn't trimmed until the
    pages are safe.
@@ -23,6 +25,8 @@
 9. No certificate that a command adds or changes is left with a deadline later than an expiry that's
    ahead, which means later than now.
 10. Failed attempts never change an expiry, or hide a certificate from `expiring`.
+11. Recording an expiry is no attempt at renewal: it changes no retry count, and no other
+    certificate.
 
 ## Other rules that a user would notice
 - Only `init` makes a queue, so a mistyped folder is an error, and never an empty queue.
@@ -40,6 +44,10 @@
 - A certificate has expired from the very moment of its expiry.
 - The deadline that `retry NAME` works out is held to an expiry that's ahead first, and only exits
   with 2 if it's still after the year 9999.
+- `renewed` says "already" for the expiry that the certificate has, even if that has passed. So
+  "already" doesn't mean that the certificate is still valid.
+- `set-expiry` leaves a certificate that already has that expiry as it is, even if its deadline is
+  later and an earlier `--now` puts the expiry ahead again.
 - An `add` of a name that's queued says so, even if its deadline is past its expiry too.
 - `next` prints the soonest certificate even if it isn't due yet. With nothing to print, `next`,
   `due` and `list` still exit with 0.
