@@ -6,7 +6,7 @@ import ./certificate { Certificate, Entry, Name }
 import ./page { Damaged }
 import ./pager { Unconfirmed }
 import ./queue { Refusal }
-import ./schedule { Attempt, Conflict, TooDistant }
+import ./schedule { Update, Conflict, TooDistant }
 
 // There's no way round the redo log.
 claim never uses files except [files.read, io.make_folders, io.lock, pager.write_through]
@@ -98,8 +98,8 @@ fn run(folder: Path, options: Options) -> List<Certificate> {
     }
     :remove(name) => [queue.change(folder, renewals => renewals.remove(name))]
     :retry(name, time) => {
-      attempt: Attempt = if time is some(text) { :retry_at(read_time(text, now)) } else { :retry }
-      [queue.reschedule(folder, name, attempt, now)]
+      update: Update = if time is some(text) { :retry_at(read_time(text, now)) } else { :retry }
+      [queue.reschedule(folder, name, update, now)]
     }
     :renewed(name, expiry) => [
       queue.reschedule(folder, name, :renewed(read_time(expiry, now)), now),

@@ -8,7 +8,7 @@ import ./index { Index }
 import ./layout
 import ./page { Damaged }
 import ./pager { Pager }
-import ./schedule { Attempt, is_in_time, is_outcome }
+import ./schedule { Update, is_in_time, is_outcome }
 import ./slots
 import ./storage { Storage }
 
@@ -145,14 +145,14 @@ pub fn change<T: Owned, E>(
   outcome
 }
 
-// Records an attempt, as a change of its own. The claims are the spec's promise about a crash.
+// Records an update, as a change of its own. The claims are the spec's promise about a crash.
 //
 // Saving a log is the only step that changes what a crash can leave (see Storage). So it's enough
 // to say what each log would leave, and that covers any number of crashes during recovery too.
 pub fn reschedule(
   folder: Path,
   name: Name,
-  attempt: Attempt,
+  update: Update,
   now: Moment,
   disk: ProofOnly<DiskModel> = placeholder(),
 ) -> Certificate {
@@ -160,7 +160,7 @@ pub fn reschedule(
     pages = recovered(storage.disk.pages, record)
     if storage.is_faithful and has_queue(disk) {
       disk.may_hold(pages)
-        or (is_queue(pages) and is_rescheduled(certificates_in(pages), disk, name, attempt, now))
+        or (is_queue(pages) and is_rescheduled(certificates_in(pages), disk, name, update, now))
     }
   }
 
@@ -168,7 +168,7 @@ pub fn reschedule(
   claim if succeeds { Pager.commit returned _ }
   claim before Pager.commit(committed) {
     if committed.is_faithful() and has_queue(disk) {
-      is_rescheduled(certificates_in(committed.pages), disk, name, attempt, now)
+      is_rescheduled(certificates_in(committed.pages), disk, name, update, now)
     }
   }
 
@@ -179,24 +179,24 @@ pub fn reschedule(
 
   // This is `change` written out, so that the proof can follow it.
   var queue = open(folder, disk)
-  recorded = queue.record(name, attempt, now)
+  recorded = queue.record(name, update, now)
   save(queue)
   recorded
 }
 
-// This is a queue that the disk may have held, after one more attempt at this name.
+// This is a queue that the disk may have held, after one more update to this name.
 spec fn is_rescheduled(
   certificates: [Certificate],
   disk: DiskModel,
   name: Name,
-  attempt: Attempt,
+  update: Update,
   now: Moment,
 ) -> Bool {
   opaque
 
   any log in disk.logs {
     before = certificates_in(recovered(disk.pages, log))
-    schedule.is_recorded(before, certificates, name, attempt, now)
+    schedule.is_recorded(before, certificates, name, update, now)
   }
 }
 
@@ -419,27 +419,25 @@ pub fn Queue.remove(edit self, name: Name) -> Certificate {
   removed
 }
 
-// Records an attempt, and moves the certificate to its new deadline.
-pub fn Queue.record(edit self, name: Name, attempt: Attempt, now: Moment) -> Certificate {
+// Records an update, and moves the certificate to its new deadline.
+pub fn Queue.record(edit self, name: Name, update: Update, now: Moment) -> Certificate {
   claim if @is_faithful() { (old self).is_faithful() }
   claim if succeeds { result.name == name and is_in_time(result, now) }
-  claim if succeeds and attempt is :retry_at(deadline) { result.deadline == deadline }
+  claim if succeeds and update is :retry_at(deadline) { result.deadline == deadline }
   claim before heap.update(_, at, changed, _) {
-    last Queue.locate returned found
-      and at == found.0
-      and is_outcome(found.1, changed, attempt, now)
+    last Queue.locate returned found and at == found.0 and is_outcome(found.1, changed, update, now)
   }
 
   claim if succeeds and @is_faithful() and (old self).is_sound() {
     @is_sound() and any position, was in old @certificates {
       was.name == name
-        and is_outcome(was, result, attempt, now)
+        and is_outcome(was, result, update, now)
         and is_permutation(@certificates, (old @certificates).with_item_at(position, result))
     }
   }
 
   claim if succeeds and @is_faithful() and (old self).is_sound() {
-    schedule.is_recorded(old @certificates, @certificates, name, attempt, now)
+    schedule.is_recorded(old @certificates, @certificates, name, update, now)
   }
 
   claim if fails :not_queued(_) and @is_faithful() and (old self).is_sound() {
@@ -447,7 +445,7 @@ pub fn Queue.record(edit self, name: Name, attempt: Attempt, now: Moment) -> Cer
   }
 
   (position, current) = @locate(name)
-  recorded = schedule.record(current, attempt, now)
+  recorded = schedule.record(current, update, now)
   moves = heap.update(@header.size, position, recorded, edit self)
   @make(moves)
   proof certificate.replacing_repeats_nothing(old @certificates, @certificates, position, recorded)
@@ -456,7 +454,7 @@ pub fn Queue.record(edit self, name: Name, attempt: Attempt, now: Moment) -> Cer
     @certificates,
     position,
     recorded,
-    attempt,
+    update,
     now,
   )
   recorded

@@ -1,4 +1,4 @@
-// The rules for a certificate's deadline, and what an attempt to renew it changes. An expiry is
+// The rules for a certificate's deadline, and what each update to it changes. An expiry is
 // ahead if it's later than now.
 import ./certificate { Certificate, Name, has_no_repeats, is_too_distant, times_queued }
 
@@ -6,8 +6,8 @@ const first_wait = 1h
 const longest_wait = 24h
 const shortest_wait = 15m
 
-// How an attempt went. After a failure, the next deadline is either given or worked out.
-pub type Attempt = retry_at(deadline: Moment) | retry | renewed(expiry: Moment)
+// News of a queued certificate. After a failure, the next deadline is either given or worked out.
+pub type Update = retry_at(deadline: Moment) | retry | renewed(expiry: Moment)
 
 // The request doesn't fit the certificate's expiry, so nothing was changed.
 pub type Conflict = deadline_after_expiry(Name) | expiry_not_ahead(Name) | same_expiry(Name)
@@ -28,10 +28,10 @@ pub fn check_deadline(certificate: Certificate, now: Moment) {
   }
 }
 
-// Returns the certificate as it is after the attempt.
-pub fn record(was: Certificate, attempt: Attempt, now: Moment) -> Certificate {
-  claim if succeeds { is_outcome(was, result, attempt, now) }
-  claim fails == match attempt {
+// Returns the certificate as it is after the update.
+pub fn record(was: Certificate, update: Update, now: Moment) -> Certificate {
+  claim if succeeds { is_outcome(was, result, update, now) }
+  claim fails == match update {
     :retry_at(deadline) => not is_in_time(Certificate { ..was, deadline }, now)
     :retry => retry_micros(was, now) >= 253_402_300_800_000_000  // the year 10000
     :renewed(expiry) => expiry <= now or was.expiry == expiry
@@ -39,15 +39,15 @@ pub fn record(was: Certificate, attempt: Attempt, now: Moment) -> Certificate {
 
   // No attempt lets it expire before it's offered again, and no failure changes when it expires.
   claim if succeeds { is_in_time(result, now) }
-  claim if succeeds and attempt is not :renewed(_) { result.expiry == was.expiry }
+  claim if succeeds and update is not :renewed(_) { result.expiry == was.expiry }
 
   // A deadline that's worked out is never in the past, so a loop that takes what's due moves on.
-  claim if succeeds and attempt is :retry { now < result.deadline <= now + 24h }
+  claim if succeeds and update is :retry { now < result.deadline <= now + 24h }
 
   // A renewal always leaves some time to make the next one.
-  claim if succeeds and attempt is :renewed(expiry) { now <= result.deadline < expiry }
+  claim if succeeds and update is :renewed(expiry) { now <= result.deadline < expiry }
 
-  match attempt {
+  match update {
     :retry_at(deadline) => retried(was, deadline, now)
     :retry => {
       deadline = retry_deadline(was, now)
@@ -87,11 +87,11 @@ spec fn retry_micros(was: Certificate, now: Moment) -> Int {
   now.micros() + if 0 < left < wait { left } else { wait }
 }
 
-// The attempt turns `was` into `changed`. This gives every field, so it allows no mix of the two.
+// The update turns `was` into `changed`. This gives every field, so it allows no mix of the two.
 pub spec fn is_outcome(
   was: Certificate,
   changed: Certificate,
-  attempt: Attempt,
+  update: Update,
   now: Moment,
 ) -> Bool {
   opaque
@@ -99,7 +99,7 @@ pub spec fn is_outcome(
   claim if result { changed.name == was.name }
 
   is_retry = changed.retries == was.retries + 1 and changed.expiry == was.expiry
-  changed.name == was.name and match attempt {
+  changed.name == was.name and match update {
     :retry_at(deadline) => is_retry and changed.deadline == deadline
     :retry => is_retry and changed.deadline.micros() == retry_micros(was, now)
     :renewed(expiry) => {
@@ -109,13 +109,13 @@ pub spec fn is_outcome(
   }
 }
 
-// The name is queued exactly once, as the attempt leaves it. No other certificate has come, gone or
+// The name is queued exactly once, as the update leaves it. No other certificate has come, gone or
 // changed.
 pub spec fn is_recorded(
   before: [Certificate],
   after: [Certificate],
   name: Name,
-  attempt: Attempt,
+  update: Update,
   now: Moment,
 ) -> Bool {
   opaque
@@ -124,7 +124,7 @@ pub spec fn is_recorded(
     and times_queued(after, name) == 1
     and (every was in before {
       every changed in after {
-        if was.name == name and changed.name == name { is_outcome(was, changed, attempt, now) }
+        if was.name == name and changed.name == name { is_outcome(was, changed, update, now) }
       }
     })
     and every other: Certificate {
@@ -137,13 +137,13 @@ pub proof fn replacing_records(
   after: [Certificate],
   position: Size,
   changed: Certificate,
-  attempt: Attempt,
+  update: Update,
   now: Moment,
 ) {
   claim if has_no_repeats(before)
       and position < before.size
-      and is_outcome(before[position], changed, attempt, now)
+      and is_outcome(before[position], changed, update, now)
       and is_permutation(after, before.with_item_at(position, changed)) {
-    is_recorded(before, after, changed.name, attempt, now)
+    is_recorded(before, after, changed.name, update, now)
   }
 }
