@@ -35,12 +35,14 @@ type Command =
   // count a failed attempt, and reschedule for TIME or after a wait
   | retry(name: Name, time: Text?)
   | renewed(name: Name, expiry: Text)  // record a success, and reschedule by the new expiry
-  | show(name: Name)  // print one certificate
-  | next  // print the certificate that's due soonest
-  | due(time: Text?)  // print those that are due by TIME, or by now, soonest first
+  // record or correct an expiry, without counting an attempt
+  | set_expiry(name: Name, expiry: Text)
+  | show(name: Name)       // print one certificate
+  | next                   // print the certificate that's due soonest
+  | due(time: Text?)       // print those that are due by TIME, or by now, soonest first
   | expiring(time: Text?)  // print those that expire by TIME, or by now, earliest expiry first
-  | list  // print them all, soonest first
-  | check  // read every page, and report any damage
+  | list                   // print them all, soonest first
+  | check                  // read every page, and report any damage
 
 Command is cli.Cli { import_lines as "import" }
 
@@ -103,6 +105,9 @@ fn run(folder: Path, options: Options) -> List<Certificate> {
     }
     :renewed(name, expiry) => [
       queue.reschedule(folder, name, :renewed(read_time(expiry, now)), now),
+    ]
+    :set_expiry(name, expiry) => [
+      queue.reschedule(folder, name, :set_expiry(read_time(expiry, now)), now),
     ]
     :show(name) => [queue.view(folder, renewals => renewals.get(name))]
     :next => if queue.view(folder, renewals => renewals.next()) is some(next) { [next] } else { [] }

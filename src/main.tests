@@ -254,6 +254,89 @@ test "a round of failures, a renewal and what's expiring" with scenarios {
   })
 }
 
+test "expiries are recorded and corrected, with the deadlines and counts kept" with scenarios {
+  scenarios.run(main, autostart: false, () => {
+    entries = """
+      shop.example 2027-02-20
+      mail.example 2027-03-10 2028-04-09
+      old.example 2027-02-01 2026-02-27
+      plain.example 2027-02-26
+      """
+    expect output_of("init") == "" and output_of("import --now 2027-03-01", entries + "\n") == ""
+    expect output_of("retry shop.example --now 2027-03-01")
+      == "shop.example 2027-03-01T01:00:00Z 1\n"
+
+    shop = "shop.example 2027-03-01T01:00:00Z 1 2027-03-22T00:00:00Z\n"
+    mail = "mail.example 2027-03-10T00:00:00Z 0 2027-04-09T00:00:00Z\n"
+    expired = "old.example 2027-02-01T00:00:00Z 0 2027-02-27T00:00:00Z\n"
+    now = "--now 2027-03-02"
+    expect output_of("set-expiry shop.example +21d --now 2027-03-01") == shop
+    expect output_of("set-expiry shop.example 2027-03-22T02:00:00+02:00 {now}") == shop
+    expect output_of("set-expiry mail.example 2027-04-09 {now}") == mail
+    expect output_of("set-expiry old.example 2027-02-27 {now}") == expired
+    expect output_of("expiring +60d {now}") == expired + shop + mail
+  })
+}
+
+test "a new expiry only moves a deadline that would pass it while it's ahead" with scenarios {
+  with_queue(() => {
+    (now, deadline) = ("2026-12-01T00:00:00Z", "2027-03-01T00:00:00Z")
+    _ = output_of("retry c {deadline}")
+    for fits in ["2027-03-01T00:00:00.000001Z", deadline, now, "1960-01-01T00:00:00Z"] {
+      expect output_of("set-expiry c {fits} --now {now}") == "c {deadline} 1 {fits}\n"
+    }
+
+    for sooner in ["2027-02-28T23:59:59.999999Z", "2026-12-01T00:00:00.000001Z"] {
+      expect output_of("set-expiry c {sooner} --now {now}") == "c {sooner} 1 {sooner}\n"
+    }
+
+    expect output_of("next") == output_of("show c") and output_of("check") == ""
+  })
+}
+
+test "setting the expiry that it has changes nothing, whatever the time is" with scenarios {
+  with_queue(() => {
+    c = "c 2027-03-01T00:00:00Z 0 2027-02-01T00:00:00Z\n"
+    expect output_of("set-expiry c 2027-02-01 --now 2027-02-02") == c
+    before = scenarios.read_file_bytes("q/pages")
+    for now in ["2027-01-01", "2027-02-01", "2028-01-01"] {
+      expect output_of("set-expiry c 2027-02-01 --now {now}") == c
+    }
+
+    expect scenarios.read_file_bytes("q/pages") == before
+  })
+}
+
+test "a set-expiry that's refused changes nothing" with scenarios {
+  with_queue(() => {
+    before = scenarios.read_file_bytes("q/pages")
+    expect_error("q set-expiry x +1h", 1, "x isn't queued")
+    for bad in ["", "soon", "2027-02-30", "+3000000d", "9999-12-31T23:00:00-05:00"] {
+      expect run_command("q set-expiry a {bad}").exit_code == 2
+    }
+
+    expect scenarios.read_file_bytes("q/pages") == before
+  })
+}
+
+test "expiring, retry and renewed go by a corrected expiry" with scenarios {
+  with_queue(() => {
+    now = "--now 2027-01-01"
+    _ = output_of("set-expiry a +1m {now}")
+    a = output_of("set-expiry a +40m {now}")
+    expect output_of("expiring +39m {now}") == "" and output_of("expiring +40m {now}") == a
+    expect output_of("retry a {now}") == "a 2027-01-01T00:20:00Z 1 2027-01-01T00:40:00Z\n"
+    expect_error("q retry a +1h {now}", 1, "the deadline for a would be later than its expiry")
+    expect_error("q renewed a +40m {now}", 1, "a already has that expiry")
+  })
+}
+
+test "the help has set-expiry" with scenarios {
+  with_queue(() => {
+    expect output_of("--help").contains("set-expiry NAME EXPIRY")
+  })
+}
+
 test "a byte-order mark from a second file isn't part of a name" with scenarios {
   with_queue(() => {
     _ = output_of("import", "\u{feff}d 2026-01-01\r\n\u{feff}e 2026-02-01\r\n")
@@ -455,6 +538,16 @@ test "a queue from before expiries opens with nothing lost, even with a log wait
         + "c0 2301-01-01T00:00:00Z 2\n"
     expect output_of("retry c0 2302-01-01") == "c0 2302-01-01T00:00:00Z 3\n"
     expect output_of("check") == ""
+  })
+}
+
+test "a certificate from before expiries can be given one, and no other changes" with scenarios {
+  with_old_queue(() => {
+    others = output_of("due 2300-01-01")
+    c0 = "c0 2301-01-01T00:00:00Z 2 2400-01-01T00:00:00Z\n"
+    expect output_of("set-expiry c0 2400-01-01") == c0
+    expect output_of("expiring 9999-12-31") == c0
+    expect output_of("list") == others + c0 and output_of("check") == ""
   })
 }
 

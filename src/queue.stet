@@ -422,7 +422,13 @@ pub fn Queue.remove(edit self, name: Name) -> Certificate {
 // Records an update, and moves the certificate to its new deadline.
 pub fn Queue.record(edit self, name: Name, update: Update, now: Moment) -> Certificate {
   claim if @is_faithful() { (old self).is_faithful() }
-  claim if succeeds { result.name == name and is_in_time(result, now) }
+  claim if succeeds { result.name == name }
+
+  // It can only be left due after an expiry that's ahead if nothing about it has changed.
+  claim if succeeds and not is_in_time(result, now) {
+    update is :set_expiry(_) and last Queue.locate returned found and result == found.1
+  }
+
   claim if succeeds and update is :retry_at(deadline) { result.deadline == deadline }
   claim before heap.update(_, at, changed, _) {
     last Queue.locate returned found and at == found.0 and is_outcome(found.1, changed, update, now)

@@ -7,7 +7,11 @@ const longest_wait = 24h
 const shortest_wait = 15m
 
 // News of a queued certificate. After a failure, the next deadline is either given or worked out.
-pub type Update = retry_at(deadline: Moment) | retry | renewed(expiry: Moment)
+pub type Update =
+  | retry_at(deadline: Moment)
+  | retry
+  | renewed(expiry: Moment)
+  | set_expiry(expiry: Moment)  // The others are attempts at renewal, and this isn't.
 
 // The request doesn't fit the certificate's expiry, so nothing was changed.
 pub type Conflict = deadline_after_expiry(Name) | expiry_not_ahead(Name) | same_expiry(Name)
@@ -35,17 +39,29 @@ pub fn record(was: Certificate, update: Update, now: Moment) -> Certificate {
     :retry_at(deadline) => not is_in_time(Certificate { ..was, deadline }, now)
     :retry => retry_micros(was, now) >= 253_402_300_800_000_000  // the year 10000
     :renewed(expiry) => expiry <= now or was.expiry == expiry
+    :set_expiry(_) => false
   }
 
-  // No attempt lets it expire before it's offered again, and no failure changes when it expires.
-  claim if succeeds { is_in_time(result, now) }
-  claim if succeeds and update is not :renewed(_) { result.expiry == was.expiry }
+  // No change lets it expire before it's offered again, and no failure changes when it expires.
+  claim if succeeds {
+    is_in_time(result, now) or (update is :set_expiry(_) and result == was)
+  }
+
+  claim if succeeds and update is :retry | :retry_at(_) { result.expiry == was.expiry }
 
   // A deadline that's worked out is never in the past, so a loop that takes what's due moves on.
   claim if succeeds and update is :retry { now < result.deadline <= now + 24h }
 
   // A renewal always leaves some time to make the next one.
   claim if succeeds and update is :renewed(expiry) { now <= result.deadline < expiry }
+
+  // Recording an expiry never counts as an attempt, puts the work off or moves a deadline that
+  // fits.
+  claim if succeeds and update is :set_expiry(expiry) {
+    result.retries == was.retries
+      and result.deadline <= was.deadline
+      and if is_in_time(Certificate { ..was, expiry }, now) { result.deadline == was.deadline }
+  }
 
   match update {
     :retry_at(deadline) => retried(was, deadline, now)
@@ -59,6 +75,10 @@ pub fn record(was: Certificate, update: Update, now: Moment) -> Certificate {
       if expiry <= now { fail Conflict.expiry_not_ahead(was.name) }
       wait = (expiry - now).micros() * 2 / 3 * 1us
       Certificate { name: was.name, deadline: now + wait, retries: 0, expiry }
+    }
+    :set_expiry(expiry) => {
+      if was.expiry == expiry { return was }
+      Certificate { ..was, deadline: held_to_expiry(was.deadline, expiry, now), expiry }
     }
   }
 }
@@ -74,6 +94,11 @@ fn retry_deadline(was: Certificate, now: Moment) -> Moment {
   wait = min(first_wait * (1 << min(was.retries, 5)), longest_wait)
   expiry = was.expiry else return now + wait
   deadline = now + max(min(wait, (expiry - now) / 2), shortest_wait)
+  held_to_expiry(deadline, expiry, now)
+}
+
+// A deadline that would pass an expiry that's ahead becomes the expiry itself.
+fn held_to_expiry(deadline: Moment, expiry: Moment, now: Moment) -> Moment {
   if expiry > now { min(deadline, expiry) } else { deadline }
 }
 
@@ -105,6 +130,11 @@ pub spec fn is_outcome(
     :renewed(expiry) => {
       two_thirds = (now.micros() + 2 * expiry.micros()).floor_div(3)
       changed.expiry == expiry and changed.retries == 0 and changed.deadline.micros() == two_thirds
+    }
+    :set_expiry(expiry) => {
+      would_be_late = was.expiry != expiry and now < expiry < was.deadline
+      deadline = if would_be_late { expiry } else { was.deadline }
+      changed.expiry == expiry and changed.retries == was.retries and changed.deadline == deadline
     }
   }
 }
