@@ -568,11 +568,12 @@ test "whatever fails, a change is made whole or not at all" with scenarios {
   })
 }
 
-// Each of these moves c0 to a position whose expiry is on another page.
+// Each of these moves its certificate to a position whose expiry is on another page.
 table Reschedule | arguments: Str {
   retry_at       | "q retry c0 2200-01-01 --now 2190-01-01"
   retry          | "q retry c0 --now 2190-01-01"
   renewed        | "q renewed c0 2400-01-01 --now 2190-01-01"
+  set_expiry     | "q set-expiry c46 2090-01-01 --now 2080-01-01"
 }
 
 test "whatever fails, a deadline, a count and an expiry change together or not at all"
@@ -597,8 +598,9 @@ test "whatever fails, a deadline, a count and an expiry change together or not a
 test "whatever fails, a queue from before expiries gets its first one or is as it was"
     with scenarios {
   set_time_limit(120s)
+  command = each("renewed", "set-expiry")
   with_old_queue(() => {
-    check_all_or_nothing("q renewed logged 2400-01-01 --now 2190-01-01", reads: [
+    check_all_or_nothing("q {command} logged 2400-01-01 --now 2190-01-01", reads: [
       "q list", "q check",
     ])
   })
@@ -628,12 +630,14 @@ test "whatever fails, init makes an empty queue or none" with scenarios {
 table Concurrent | arguments: Str {
   retry          | "q retry a 2027-04-01"
   renewed        | "q renewed a 2027-03-01 --now 2027-01-01"
+  set_expiry     | "q set-expiry a 2027-03-01 --now 2027-01-01"
   add            | "q add d 2026-01-01"
   remove         | "q remove a"
   list           | "q list"
 }
 
 test "two commands at once act as if one ran after the other" with scenarios {
+  set_time_limit(120s)
   (first, second) = (each(Concurrent.all), each(Concurrent.all))
   with_queue(() => check_concurrent(first.arguments, second.arguments, reads: [
     "q list", "q check",

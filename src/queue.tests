@@ -38,7 +38,7 @@ fn Model.in_order(self) -> List<Certificate> {
     .sorted_by(each_one => (each_one.deadline.micros(), each_one.name[..]))
 }
 
-type Action = add | remove | retry | retry_later | renewed
+type Action = add | remove | retry | retry_later | renewed | set_expiry
 
 // Two thirds of this is a whole number of seconds.
 fn renewed_until(second: Int) -> Int { second * 3 }
@@ -58,6 +58,14 @@ fn Model.answer(self, action: Action, name: Name, second: Int, expiry: Int?) -> 
       if end <= 0 { fail schedule.Conflict.expiry_not_ahead(name) }
       Row { deadline: end - end / 3, expiry: end }
     }
+    (:set_expiry, some(row)) => {
+      if row.expiry == second { return row }
+      Row {
+        ..row,
+        deadline: if 0 < second < row.deadline { second } else { row.deadline },
+        expiry: second,
+      }
+    }
   }
 
   if changed.expiry is some(end) and end > 0 and changed.deadline > end {
@@ -75,6 +83,7 @@ fn Queue.answer(edit self, action: Action, name: Name, second: Int, expiry: Int?
     :retry => @record(name, :retry_at(deadline), now)
     :retry_later => @record(name, :retry, now)
     :renewed => @record(name, :renewed(Moment.from_seconds(renewed_until(second))), now)
+    :set_expiry => @record(name, :set_expiry(Moment.from_seconds(second)), now)
   }
 }
 
@@ -249,6 +258,14 @@ test "expiries cost a retry or a renewal at most one more page for each level" {
   add_many(3000, now + 100h)
   reads = Disk.read_at.calls.size
   _ = reschedule("q", "c0", each(:retry_at(now + 2h), :retry, :renewed(now + 200h)), now)
+  expect 0 < Disk.read_at.calls.size - reads <= 14
+}
+
+test "setting an expiry reads only a few pages, whether or not the certificate moves" {
+  create("q")
+  add_many(3000, each(none, now + 100h))
+  reads = Disk.read_at.calls.size
+  _ = reschedule("q", each("c0", "c2999"), :set_expiry(now + each(1us, 200h)), now)
   expect 0 < Disk.read_at.calls.size - reads <= 14
 }
 

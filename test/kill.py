@@ -1,5 +1,5 @@
 #!/usr/bin/env python3
-"""Kills the built program at random moments as it retries and renews, and as it recovers."""
+"""Kills the built program at random moments as it updates a certificate, and as it recovers."""
 import os
 import random
 import subprocess
@@ -39,16 +39,19 @@ def words(*values):
     return [f"{v.isoformat()}Z" if isinstance(v, datetime) else str(v) for v in given]
 
 
-def any_attempt(name, count, expiry):
+def any_update(name, deadline, count, expiry):
     """Returns a command, and the deadline, count and expiry that it should leave."""
     now = any_deadline()
-    kind = rng.randrange(3)
+    kind = rng.randrange(4)
     if kind == 0:
         deadline = any_deadline()
         return words("retry", name, deadline, "--now", now), (deadline, count + 1, expiry)
     if kind == 1:
         deadline = now + timedelta(hours=min(2**count, 24))
         return words("retry", name, "--now", now), (deadline, count + 1, expiry)
+    if kind == 2:
+        expiry = datetime(rng.randrange(2101, 2200), 1, 1)
+        return words("set-expiry", name, expiry, "--now", now), (deadline, count, expiry)
     expiry = datetime(2200, 1, 1) + timedelta(minutes=rng.randrange(10**8))
     return words("renewed", name, expiry, "--now", now), (now + (expiry - now) * 2 / 3, 0, expiry)
 
@@ -66,7 +69,7 @@ run("import", input="\n".join(lines))
 longest, recoveries = 0.01, 0
 for _ in range(200):
     name = run("next").split()[0]
-    command, outcome = any_attempt(name, *queue[name][1:])
+    command, outcome = any_update(name, *queue[name])
     changed = {**queue, name: outcome}
     was_done = run_and_kill(longest, *command)
     if os.path.exists("q/redo.log"):

@@ -42,4 +42,12 @@ name=xhost0.example
 "$PROGRAM" q renewed $name +3d --now 1800-01-01 > renewed
 "$PROGRAM" q expiring 1899-01-01 | cmp - renewed
 "$PROGRAM" q next | cmp - renewed
+
+# A first expiry keeps the deadline. One that's ahead and earlier than the deadline brings it forward.
+name=host96.example
+was=$("$PROGRAM" q show $name)
+[ "$("$PROGRAM" q set-expiry $name 2300-01-01)" = "$was 2300-01-01T00:00:00Z" ]
+"$PROGRAM" q set-expiry $name +1d --now 1700-01-01 > corrected
+"$PROGRAM" q expiring 1799-01-01 | cmp - corrected
+"$PROGRAM" q next | cmp - corrected
 "$PROGRAM" q check
