@@ -39,6 +39,7 @@ a name that begins with a dash is taken for an option.
 | `remove NAME` | Takes a certificate off the queue |
 | `retry NAME [TIME]` | Reschedules it after a failed attempt, and raises its retry count by one |
 | `renewed NAME EXPIRY` | Records a success, and reschedules it by the new expiry |
+| `set-expiry NAME EXPIRY` | Records or corrects its expiry, without counting an attempt |
 | `next` | Prints the one that's due soonest, and leaves it queued. Ties go by name |
 | `due [TIME]` | Prints those that are due by then, or by now, soonest first |
 | `expiring [TIME]` | Prints those that expire by then, or by now, earliest expiry first |
@@ -53,6 +54,10 @@ An expiry is *ahead* if it's later than now.
   that's ahead, the deadline is the expiry itself.
 - `renewed` sets the expiry, a count of 0, and a deadline two thirds of the way from now to that
   expiry. It refuses an expiry that isn't ahead, or that the certificate already has.
+- `set-expiry` takes any expiry, even one that has passed, and keeps the retry count. It keeps the
+  deadline too, unless that would pass a new expiry that's ahead. Then the deadline is the expiry
+  itself, so `due` won't list it until it expires, and `expiring` is what warns you. If the
+  certificate already has that expiry, it's printed as it is.
 - `expiring` includes those that have expired, and leaves out those with no expiry. Ties go by name.
 
 | Exit code | What it means |
@@ -68,8 +73,8 @@ An expiry is *ahead* if it's later than now.
 
 Codes 1 to 4 change no certificate. After a kill or a 5, look with `show` before you repeat a
 `retry`, since each one that takes effect counts as an attempt. A `renewed` can just be repeated,
-if its EXPIRY isn't a wait, and says "already" if the first took effect. Commands that run at the
-same time take turns.
+if its EXPIRY isn't a wait, and says "already" if the first took effect. A repeated `set-expiry` exits
+with 0. Commands that run at the same time take turns.
 
 ## How it works
 - **The page file,** `pages`, has 4,096-byte pages, each with a checksum. Each position in the heap
@@ -87,15 +92,16 @@ same time take turns.
   an old folder. Move that one away, and run `check`.
 
 With a million certificates, the file took 326 MB, with expiries or without. `add`, `retry`,
-`renewed`, `remove` and `next` took 1 to 4 ms, though a change waits for four syncs, which depend on
-the disk. `expiring` took 0.3 to 0.6 s. Importing them all took 1.9 s and 745 MB of memory.
+`renewed`, `set-expiry`, `remove` and `next` took 1 to 4 ms, though a change waits for four syncs,
+which depend on the disk. `expiring` took 0.3 to 0.6 s. Importing them all took 1.9 s and 745 MB of
+memory.
 
 ## What's proved, and what's tested
 **Proved, on a model of the disk** (src/disk_model.stet):
-- If `renewed` or either `retry` is killed or loses power at any step, or any number of recoveries
-  do, the files hold either the queue as it was, or that queue with the certificate's new deadline,
-  count and expiry together. The certificate is there exactly once, and no other has changed
-  (`reschedule` in src/queue.stet).
+- If `set-expiry`, `renewed` or either `retry` is killed or loses power at any step, or any number
+  of recoveries do, the files hold either the queue as it was, or that queue with the certificate's
+  new deadline, count and expiry together. The certificate is there exactly once, and no other has
+  changed (`reschedule` in src/queue.stet).
 - Every other change leaves all of its pages or none, too. A change only succeeds once its pages are
   all that a crash can leave, and the next command that opens the queue sees them.
 - `init` makes an empty queue, and only where there was none. After every command, cut off or not,
@@ -109,11 +115,14 @@ the disk. `expiring` took 0.3 to 0.6 s. Importing them all took 1.9 s and 745 MB
 
 **Proved without that model:**
 - The earlier deadline comes first, and names settle every tie.
-- No certificate that's added, imported, retried or renewed gets a deadline that's later than an
-  expiry that's ahead.
+- No certificate that's added, imported, retried, renewed or given a new expiry is left with a
+  deadline that's later than an expiry that's ahead.
 - A retry keeps the expiry, and raises the count by one. A retry and a renewal give exactly the
   values that the rules above do, rounded down to the microsecond. The code that applies those rules
   refuses just what they do, and a worked-out deadline after the year 9999 (src/schedule.stet).
+- `set-expiry` sets the expiry that it's given and keeps the count. It never puts the deadline off,
+  and only brings it forward as the rule above says. The code that applies that rule refuses no
+  expiry.
 - The page file is only written after the log has been saved durably, and the log is only removed
   after those writes have been synced. No other code writes to the queue's files.
 - Opening the log or the page file only finds none when the system says that it's missing.
@@ -140,7 +149,7 @@ the disk. `expiring` took 0.3 to 0.6 s. Importing them all took 1.9 s and 745 MB
   keeps no leftover links. The answers are compared with a simple model, and with `sort` on 100,000
   certificates.
 - That a queue from before expiries opens with nothing lost, even with a log waiting, and that
-  `retry` and `renewed` read only a few pages.
+  `retry`, `renewed` and `set-expiry` read only a few pages.
 - That damaged pages and logs are reported, as is a log for another page file, and outdated pages by
   `list`, `expiring` and `check`.
 - Commands that run at the same time, and reading names and times.
