@@ -102,8 +102,8 @@ memory.
   of recoveries do, the files hold either the queue as it was, or that queue with the certificate's
   new deadline, count and expiry together. The certificate is there exactly once, and no other has
   changed (`reschedule` in src/queue.stet).
-- Every other change leaves all of its pages or none, too. A change only succeeds once its pages are
-  all that a crash can leave, and the next command that opens the queue sees them.
+- Every other change is saved whole or not at all, too. Once a change has succeeded, no crash can
+  undo it, and the next command sees it.
 - `init` makes an empty queue, and only where there was none. After every command, cut off or not,
   the heap is in order, no name is in it twice, and the index leads to every certificate.
 - An add, import or removal adds or takes out just the certificates that it was given. Looking a
@@ -118,27 +118,30 @@ memory.
 - No certificate that's added, imported, retried, renewed or given a new expiry is left with a
   deadline that's later than an expiry that's ahead.
 - A retry keeps the expiry, and raises the count by one. A retry and a renewal give exactly the
-  values that the rules above do, rounded down to the microsecond. The code that applies those rules
-  refuses just what they do, and a worked-out deadline after the year 9999 (src/schedule.stet).
+  values that the rules above do, rounded down to the microsecond.
 - `set-expiry` sets the expiry that it's given and keeps the count. It never puts the deadline off,
-  and only brings it forward as the rule above says. The code that applies that rule refuses no
-  expiry.
+  and only brings it forward as the rule above says.
+- The scheduling code refuses a retry or a renewal exactly when the rules above say to, or when the
+  deadline would be after the year 9999. It never refuses a `set-expiry` (src/schedule.stet).
 - The page file is only written after the log has been saved durably, and the log is only removed
   after those writes have been synced. No other code writes to the queue's files.
-- Opening the log or the page file only finds none when the system says that it's missing.
-- A slot, an expiry, the header and the log each read back as they were written.
+- A log or a page file that can't be opened is only taken as missing if the system says that it is.
+- A certificate, its expiry, the file's header and the log each read back as they were written.
 
 **Where the proofs stop:**
 - The model assumes that a log is replaced whole, that a write can tear its own page but no other,
   that a sync which succeeds is durable, and that reads give what was written. It assumes that the
-  queue was undamaged, that the lock keeps other runs out, and that nothing else changes the files.
-  The few lines in src/storage.stet that keep the model in step with the real calls are taken on
-  trust.
+  queue was undamaged, and that the lock keeps other runs out. The few lines in src/storage.stet
+  that keep the model in step with the real calls are taken on trust.
+- The proofs, with or without the model, assume that nothing else changes or moves the files. If you
+  move a backup into place during a command, that command can exit with 0 though its change is lost,
+  and can damage the backup (REVIEWS.md).
 - They say that a command which succeeds is right, and not that it succeeds. That recovery finishes,
   and that a sound queue isn't reported as damaged, are only tested.
-- For an add, import or removal, the edit is proved and so is the saving, but that the one is handed
-  to the other is only tested (`change` in src/queue.stet).
-- They leave out the checksums, and end at the engine's answers, before anything is printed.
+- For an add, import or removal, the edit is proved and so is the saving, but it's only tested that
+  what's saved is that edit. It's likewise only tested that `next`, `show`, `list` and `expiring`
+  are handed the queue as it was opened (`change` and `view` in src/queue.stet).
+- The proofs leave out the checksums, and end at the engine's answers, before anything is printed.
 
 **Only tested:**
 - Recovery on a fuller imitation of a disk. Simulations try kills, power cuts, torn writes and
@@ -148,6 +151,7 @@ memory.
   prints, with its exit code and any warning. Which certificates `due` finds, and that the index
   keeps no leftover links. The answers are compared with a simple model, and with `sort` on 100,000
   certificates.
+- That a refused command changes nothing, as when one line of an import is refused.
 - That a queue from before expiries opens with nothing lost, even with a log waiting, and that
   `retry`, `renewed` and `set-expiry` read only a few pages.
 - That damaged pages and logs are reported, as is a log for another page file, and outdated pages by
@@ -157,11 +161,12 @@ memory.
 **Checked at run time:**
 - The checksum of the log, and of each page that's read.
 - That a log goes with the page file, by the checksum of page 0, before it's read from or written
-  to that file.
+  to that file. If page 0 is damaged, a log from another queue can get through and ruin the file.
 - In `list`, `expiring` and `check` alone, that no page is out of date. Any other command may take a
   page that has gone back to an earlier version for your data. Nothing notices a whole queue that
-  has gone back. Like a checksum, the total has 32 bits, so it misses about one case in four
-  billion.
+  has gone back. One outdated page is missed about once in four billion times. Two that lost the
+  same kind of change can hide each other much more often: 1 pair in 79,000 in one queue
+  (REVIEWS.md).
 - That no bucket of the index overflows. The hash has a random key, so the odds of that are under
   1 in 10^17 for a bucket, and it would stop the command before it saved anything. Buckets had more
   room before expiries, so the same odds cover an older one that's too full, which would be
