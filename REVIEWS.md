@@ -82,3 +82,90 @@ These work as the tickets, README.md or NOTES.md say, but could hurt. I saw each
 6. **Deleting a log that's waiting loses a change that was reported as done,** and `check` passes.
 
 Also, a wait of `+3m` is three minutes, so `renewed x +3m`, meant as months, is taken without a word.
+
+## 2027-01-06, a second review, at 29844fa
+The code hasn't changed since the review above, so I looked where that one didn't. I found two more
+bugs. Both are unlikely, since each takes a restore that's partial or badly timed. No kill, failed
+call or imitated power cut lost a change or gave a wrong answer.
+
+### What I tried, on the built program
+- 8,960 imitated power cuts, against a model. Each 512-byte sector of `pages` was old or new at
+  random, and new pages could be missing. In 5,748 of them the log held several changes.
+- 6,675 runs with one of 12 errors, or TERM, INT or HUP, at each file call of `retry`, `renewed`,
+  `import` and a recovery. Also limits on file size and open files, and a full standard error.
+- Queues and logs from four earlier builds, killed at each write, and today's log under those builds.
+- Recovering a 2.4 GB log of seven million certificates, which took 6 s, and 500 retries at once,
+  which took 1.5 s and were all counted.
+- Odd folder names, names that look like options, hard links, repointing a link to the queue during
+  a command, and the gaps in NOTES.md that the first review doesn't list.
+- I didn't try real power cuts, other users or a network disk.
+
+### Bugs
+Each starts from a `q` of 3,000, made as in the first review.
+
+**1. A log is replayed on a page file that's halfway through a different change, and a certificate
+is lost.**
+
+    cp -r q b
+    strace -o /dev/null -e inject=pwrite64:signal=KILL:when=4 \
+      renewals b retry h0000.example 2027-04-01
+    strace -o /dev/null -e inject=pwrite64:signal=KILL:when=2 \
+      renewals q retry h2500.example 2027-05-01
+    cp b/pages q/
+    renewals q due 2030-01-01
+
+- *Right:* exit 4, with neither file touched (rule 8). None of the three exceptions in NOTES.md
+  applies: page 0 is sound, `cmp` shows that the file isn't as the log found it, and the log is new.
+- *What it did:* it replayed the log, removed it, and exited with 0. It left out h0000.example, and
+  listed h0001.example twice. `show h0000.example` said that it "isn't queued". `check` exited with
+  4, but copying in `b/redo.log` was then too late, as that was "for another page file".
+- It takes no lucky pair of checksums, unlike bug 2 above, and no command is running at the copy.
+- It also happens with a whole, sound backup. Make `b` by the first two commands, and move it in
+  *early* in a change, before any log is saved. NOTES.md promises exit 5, with the new pages left
+  alone. The retry wrote to them and exited with 0, and h0000.example was lost.
+
+      strace -o /dev/null -e inject=pread64:delay_enter=2s:when=2 \
+        renewals q retry h2500.example 2027-05-01 &
+      sleep 1; mv q q.old; mv b q; wait $!
+
+**2. In a queue from the first build, an outdated page 0 turns off the check for outdated pages.**
+Make `q` with a build of 91b3ada, and then use today's:
+
+    cp q/pages old
+    renewals q set-expiry h0000.example 2027-04-01
+    renewals q set-expiry h2000.example 2027-04-01
+    dd if=old of=q/pages bs=4096 count=3 conv=notrunc
+    renewals q expiring 2030-01-01
+
+- *Right:* `expiring`, `list` and `check` exit with 4 (rule 7). NOTES.md says that such a queue is
+  checked from its next change on, and the file as a whole never was like this. The same steps are
+  caught in a queue that today's build made.
+- *What it did:* all three exited with 0, and `expiring` left out h0000.example, whose expiry was
+  lost. `check` still passed after another change.
+- With `retry h0000.example 2027-06-01` as the only change, `list` exited with 0, and had
+  h0000.example twice and no h0001.example. `check` did report that one.
+
+Bug 1 of the first review isn't limited to changes. A `next` that was replaying a log did the same
+when a backup was moved in at its last sync: it exited with 0, and the backup lost its log and
+h0000.example.
+
+### For the owner to decide
+These could fairly be wanted, or are as NOTES.md says, but could hurt. I saw each one.
+1. **An import with an empty cell is misread, with exit 0.** With tabs between the columns and no
+   deadline, `x.example<tab><tab>2027-06-01` takes the expiry for the deadline. So it isn't due until
+   it expires, and `expiring` never lists it. With no name, a certificate called `2027-05-01` is
+   queued. Lines such as `# 2027-01-06` and `#retired.example 2027-02-01` are queued too.
+2. **One damaged byte stops `list` and `expiring` altogether,** even on a page with no certificates
+   (page 255 of `q`). On page 200 it stopped `due` too, and then no command lists the sound ones.
+3. **The log doesn't take the page file's permissions.** With `pages` at mode 600, a kill left a
+   `redo.log` at 644, with whole pages in it. With `pages` at 664 and a umask of 077, it left one
+   at 600, which would keep the rest of a team out. I only saw the modes.
+4. **A restore over the old folder can be undone without a word.** Copy `q` to `b`, kill
+   `q remove h0000.example` at its second pwrite64, and run `cp b/* q/`. The next command removes
+   the certificate from the restored queue, and `check` passes.
+5. **Even with the promised exit 5, a backup that's moved in can lose a change that was reported as
+   done.** Its log, with an `add` in it, was replaced. After I moved the stray log away, as README.md
+   says to, `check` passed, and that certificate was gone.
+6. **A page from another queue is taken for this one's.** With page 2 from a queue that had one
+   certificate, due in 2031, `next` offered that one, and `due 2030-01-01` printed none of the 3,000.
+   Both exited with 0. `check` does report it.
