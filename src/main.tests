@@ -278,6 +278,23 @@ test "expiries are recorded and corrected, with the deadlines and counts kept" w
   })
 }
 
+test "correcting a mistyped expiry leaves time to renew" with scenarios {
+  with_queue(() => {
+    now = "--now 2027-03-01"
+    expect output_of("renewed a 2037-05-30 {now}")
+      == "a 2033-12-29T08:00:00Z 0 2037-05-30T00:00:00Z\n"
+    corrected = "a 2027-04-30T00:00:00Z 0 2027-05-30T00:00:00Z\n"
+    expect output_of("set-expiry a 2027-05-30 {now}") == corrected
+    expect output_of("due 2027-04-30").ends_with(corrected)
+
+    _ = output_of("import", "y 2027-12-01\nok 2027-04-01\n")
+    expect output_of("set-expiry y +10s {now}")
+      == "y 2027-03-01T00:00:06.666666Z 0 2027-03-01T00:00:10Z\n"
+    expect output_of("set-expiry ok 2027-04-01 {now}")
+      == "ok 2027-04-01T00:00:00Z 0 2027-04-01T00:00:00Z\n"
+  })
+}
+
 test "a new expiry only moves a deadline that would pass it while it's ahead" with scenarios {
   with_queue(() => {
     (now, deadline) = ("2026-12-01T00:00:00Z", "2027-03-01T00:00:00Z")
