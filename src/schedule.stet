@@ -63,6 +63,12 @@ pub fn record(was: Certificate, update: Update, now: Moment) -> Certificate {
       and if is_in_time(Certificate { ..was, expiry }, now) { result.deadline == was.deadline }
   }
 
+  // If it does move one, that leaves at least a third of the remaining time for renewing.
+  claim if succeeds and update is :set_expiry(expiry) and result.deadline != was.deadline {
+    now <= result.deadline
+      and 3 * (expiry.micros() - result.deadline.micros()) >= expiry.micros() - now.micros()
+  }
+
   match update {
     :retry_at(deadline) => retried(was, deadline, now)
     :retry => {
