@@ -1,11 +1,7 @@
 # Notes
 
 ## Open questions about the spec
-- **What should `set-expiry` do when the new expiry is ahead, but earlier than the deadline?** Its
-  ticket says to keep the deadline, but that would break rule 9: the certificate would run out
-  before it was due. Here the rule wins, and the deadline becomes the expiry itself, as it does in
-  `retry NAME`. Refusing, as `add` does, would keep the rule too, but would leave the true expiry
-  unrecorded for just the certificates that are most at risk.
+None.
 
 ## Rules that must always hold
 1. The certificate that I'm offered next is the one due soonest, and ties always go the same way.
@@ -27,6 +23,7 @@
 10. Failed attempts never change an expiry, or hide a certificate from `expiring`.
 11. Recording an expiry is no attempt at renewal: it changes no retry count, and no other
     certificate.
+12. When `set-expiry` moves a deadline, it leaves at least a third of the remaining time for renewing.
 
 ## Other rules that a user would notice
 - Only `init` makes a queue, so a mistyped folder is an error, and never an empty queue.

@@ -55,9 +55,9 @@ An expiry is *ahead* if it's later than now.
 - `renewed` sets the expiry, a count of 0, and a deadline two thirds of the way from now to that
   expiry. It refuses an expiry that isn't ahead, or that the certificate already has.
 - `set-expiry` takes any expiry, even one that has passed, and keeps the retry count. It keeps the
-  deadline too, unless that would pass a new expiry that's ahead. Then the deadline is the expiry
-  itself, so `due` won't list it until it expires, and `expiring` is what warns you. If the
-  certificate already has that expiry, it's printed as it is.
+  deadline too, unless the new expiry is ahead and earlier than the deadline. Then the deadline is
+  two thirds of the way from now to that expiry. If the certificate already has that expiry, it's
+  printed as it is.
 - `expiring` includes those that have expired, and leaves out those with no expiry. Ties go by name.
 
 | Exit code | What it means |
@@ -120,7 +120,8 @@ memory.
 - A retry keeps the expiry, and raises the count by one. A retry and a renewal give exactly the
   values that the rules above do, rounded down to the microsecond.
 - `set-expiry` sets the expiry that it's given and keeps the count. It never puts the deadline off,
-  and only brings it forward as the rule above says.
+  and only brings it forward as the rule above says, which leaves at least a third of the remaining
+  time for renewing.
 - The scheduling code refuses a retry or a renewal exactly when the rules above say to, or when the
   deadline would be after the year 9999. It never refuses a `set-expiry` (src/schedule.stet).
 - The page file is only written after the log has been saved durably, and the log is only removed

@@ -303,8 +303,11 @@ test "a new expiry only moves a deadline that would pass it while it's ahead" wi
       expect output_of("set-expiry c {fits} --now {now}") == "c {deadline} 1 {fits}\n"
     }
 
-    for sooner in ["2027-02-28T23:59:59.999999Z", "2026-12-01T00:00:00.000001Z"] {
-      expect output_of("set-expiry c {sooner} --now {now}") == "c {sooner} 1 {sooner}\n"
+    for (sooner, moved) in [
+      ("2027-02-28T23:59:59.999999Z", "2027-01-29T23:59:59.999999Z"),
+      ("2026-12-01T00:00:00.000001Z", now),
+    ] {
+      expect output_of("set-expiry c {sooner} --now {now}") == "c {moved} 1 {sooner}\n"
     }
 
     expect output_of("next") == output_of("show c") and output_of("check") == ""

@@ -6,14 +6,14 @@ with Fs, Disk, FileInfo, FileControl = FakeDisk.new()
 
 const now = Moment.epoch()
 
-// The model is written from the spec. Its times are in seconds from now.
-data Row { deadline: Int, retries: Size = 0, expiry: Int? = none }
+// The model is written from the spec. Its times count from now, and an Int is in seconds.
+data Row { deadline: Duration, retries: Size = 0, expiry: Int? = none }
 type Model { entries: Map<Text, Row> = Map() }
 
 fn Row.named(self, name: Name) -> Certificate {
   Certificate {
     name,
-    deadline: Moment.from_seconds(@deadline),
+    deadline: now + @deadline,
     retries: @retries,
     expiry: @expiry.map(second => Moment.from_seconds(second)),
   }
@@ -46,29 +46,30 @@ fn renewed_until(second: Int) -> Int { second * 3 }
 // Returns the name's new row, or none if it's removed.
 fn Model.answer(self, action: Action, name: Name, second: Int, expiry: Int?) -> Row? {
   changed = match (action, @entries.get(name)) {
-    (:add, none) => Row { deadline: second, expiry }
+    (:add, none) => Row { deadline: second * 1s, expiry }
     (:add, some(_)) => fail Refusal.already_queued(name)
     (_, none) => fail Refusal.not_queued(name)
     (:remove, some(_)) => return none
-    (:retry, some(row)) => Row { ..row, deadline: second, retries: row.retries + 1 }
-    (:retry_later, some(row)) => Row { ..row, deadline: row.wait(), retries: row.retries + 1 }
+    (:retry, some(row)) => Row { ..row, deadline: second * 1s, retries: row.retries + 1 }
+    (:retry_later, some(row)) => Row { ..row, deadline: row.wait() * 1s, retries: row.retries + 1 }
     (:renewed, some(row)) => {
       end = renewed_until(second)
       if row.expiry == end { fail schedule.Conflict.same_expiry(name) }
       if end <= 0 { fail schedule.Conflict.expiry_not_ahead(name) }
-      Row { deadline: end - end / 3, expiry: end }
+      Row { deadline: (end - end / 3) * 1s, expiry: end }
     }
     (:set_expiry, some(row)) => {
       if row.expiry == second { return row }
+      left = second * 1s
       Row {
         ..row,
-        deadline: if 0 < second < row.deadline { second } else { row.deadline },
+        deadline: if 0s < left < row.deadline { left * 2 / 3 } else { row.deadline },
         expiry: second,
       }
     }
   }
 
-  if changed.expiry is some(end) and end > 0 and changed.deadline > end {
+  if changed.expiry is some(end) and end > 0 and changed.deadline > end * 1s {
     fail schedule.Conflict.deadline_after_expiry(name)
   }
 
@@ -126,7 +127,7 @@ fn expect_same(model: Model) {
     expect queue.list() == expected
     for second in [-3, -1, 0, 1, 50, 100] {
       expect queue.due(Moment.from_seconds(second))
-        == expected.filter(certificate => certificate.deadline.seconds() <= second)
+        == expected.filter(certificate => certificate.deadline <= now + second * 1s)
       expiring = model.entries.filter_map((name, row) => {
         end = try row.expiry
         if end <= second { (end, copy name) } else { none }
@@ -194,7 +195,7 @@ test "long names, distant deadlines and large counts are kept as certificates mo
     "q",
     queue => for number, name in names {
       row = Row {
-        deadline: year_0 + number,
+        deadline: (year_0 + number) * 1s,
         retries: counts[number % counts.size],
         expiry: expiries[number % expiries.size],
       }

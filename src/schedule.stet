@@ -79,14 +79,20 @@ pub fn record(was: Certificate, update: Update, now: Moment) -> Certificate {
     :renewed(expiry) => {
       if was.expiry == expiry { fail Conflict.same_expiry(was.name) }
       if expiry <= now { fail Conflict.expiry_not_ahead(was.name) }
-      wait = (expiry - now).micros() * 2 / 3 * 1us
-      Certificate { name: was.name, deadline: now + wait, retries: 0, expiry }
+      Certificate { name: was.name, deadline: renewal_deadline(expiry, now), retries: 0, expiry }
     }
     :set_expiry(expiry) => {
       if was.expiry == expiry { return was }
-      Certificate { ..was, deadline: held_to_expiry(was.deadline, expiry, now), expiry }
+      would_be_late = now < expiry < was.deadline
+      deadline = if would_be_late { renewal_deadline(expiry, now) } else { was.deadline }
+      Certificate { ..was, deadline, expiry }
     }
   }
+}
+
+// Two thirds of the way from now to the expiry, rounded down.
+fn renewal_deadline(expiry: Moment, now: Moment) -> Moment {
+  now + (expiry - now).micros() * 2 / 3 * 1us
 }
 
 fn retried(was: Certificate, deadline: Moment, now: Moment) -> Certificate {
@@ -100,11 +106,6 @@ fn retry_deadline(was: Certificate, now: Moment) -> Moment {
   wait = min(first_wait * (1 << min(was.retries, 5)), longest_wait)
   expiry = was.expiry else return now + wait
   deadline = now + max(min(wait, (expiry - now) / 2), shortest_wait)
-  held_to_expiry(deadline, expiry, now)
-}
-
-// A deadline that would pass an expiry that's ahead becomes the expiry itself.
-fn held_to_expiry(deadline: Moment, expiry: Moment, now: Moment) -> Moment {
   if expiry > now { min(deadline, expiry) } else { deadline }
 }
 
@@ -116,6 +117,10 @@ spec fn retry_micros(was: Certificate, now: Moment) -> Int {
   left = expiry.micros() - now.micros()
   wait = if left < 1_800_000_000 { 900_000_000 } else { min(usual, left / 2) }
   now.micros() + if 0 < left < wait { left } else { wait }
+}
+
+spec fn two_thirds_micros(expiry: Moment, now: Moment) -> Int {
+  (now.micros() + 2 * expiry.micros()).floor_div(3)
 }
 
 // The update turns `was` into `changed`. This gives every field, so it allows no mix of the two.
@@ -134,13 +139,15 @@ pub spec fn is_outcome(
     :retry_at(deadline) => is_retry and changed.deadline == deadline
     :retry => is_retry and changed.deadline.micros() == retry_micros(was, now)
     :renewed(expiry) => {
-      two_thirds = (now.micros() + 2 * expiry.micros()).floor_div(3)
-      changed.expiry == expiry and changed.retries == 0 and changed.deadline.micros() == two_thirds
+      deadline = two_thirds_micros(expiry, now)
+      changed.expiry == expiry and changed.retries == 0 and changed.deadline.micros() == deadline
     }
     :set_expiry(expiry) => {
       would_be_late = was.expiry != expiry and now < expiry < was.deadline
-      deadline = if would_be_late { expiry } else { was.deadline }
-      changed.expiry == expiry and changed.retries == was.retries and changed.deadline == deadline
+      deadline = if would_be_late { two_thirds_micros(expiry, now) } else { was.deadline.micros() }
+      changed.expiry == expiry
+        and changed.retries == was.retries
+        and changed.deadline.micros() == deadline
     }
   }
 }
