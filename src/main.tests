@@ -103,6 +103,30 @@ test "an import queues every line or none" with scenarios {
   })
 }
 
+test "an import with an empty cell queues nothing" with scenarios {
+  with_queue(() => {
+    before = output_of("list")
+    for bad in ["x\t\t2027-06-01", "\t2027-05-01\t2027-06-01"] {
+      expect_error(
+        "q import",
+        2,
+        "line 3 has an empty cell",
+        "ok\t2027-04-01\t2027-05-01\n\n{bad}\n",
+      )
+    }
+
+    expect output_of("list") == before
+
+    others =
+      "ok\t2027-04-01\t\n\tx\t\t2027-03-02\t\t2027-03-20\n\t\t\n  y \t 2027-12-01\n# 2028-01-01"
+    expect output_of("import", others) == ""
+    expect output_of("list")
+      == before
+        + "x 2027-03-02T00:00:00Z 0 2027-03-20T00:00:00Z\nok 2027-04-01T00:00:00Z 0\n"
+        + "y 2027-12-01T00:00:00Z 0\n# 2028-01-01T00:00:00Z 0\n"
+  })
+}
+
 test "an expiry is kept by a retry, and printed everywhere" with scenarios {
   with_queue(() => {
     expect output_of("add d 2026-01-01 2026-06-01T02:00:00.000001+02:00")
