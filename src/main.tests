@@ -127,6 +127,23 @@ test "an import with an empty cell queues nothing" with scenarios {
   })
 }
 
+test "whichever cells of a row are empty, none is read as another column" with scenarios {
+  (name, deadline, expiry) = (each("", "d"), each("", "2020-01-01"), each("", "2030-01-01"))
+  padding = each("", " ")
+  row = [name, deadline, expiry].map(cell => "{padding}{cell}{padding}").join("\t")
+  input = each("", "\u{feff}") + row + each("\n", "\t\r\n")
+  with_queue(() => {
+    before = output_of("list")
+    exit_code = run_command("q import", input: "\n{input}").exit_code
+    if name != "" and deadline != "" {
+      ending = if expiry == "" { "" } else { " {expiry}T00:00:00Z" }
+      expect exit_code == 0 and output_of("list") == "d {deadline}T00:00:00Z 0{ending}\n" + before
+    } else {
+      expect exit_code == (if row.is_blank() { 0 } else { 2 }) and output_of("list") == before
+    }
+  })
+}
+
 test "an expiry is kept by a retry, and printed everywhere" with scenarios {
   with_queue(() => {
     expect output_of("add d 2026-01-01 2026-06-01T02:00:00.000001+02:00")
