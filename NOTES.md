@@ -32,7 +32,8 @@ None.
   characters. It may also be `-h` or `--help`, and then a command without `--` prints its help and
   exits with 0, having done nothing.
 - Ties go by name, byte by byte, so the order doesn't depend on the queue's history.
-- `import` skips blank lines, and a byte-order mark at the start of any line.
+- `import` skips blank lines, and a byte-order mark at the start of any line. It has no comments, so
+  a `#` is part of a name.
 - A certificate that's removed and added again starts with a retry count of 0.
 - A deadline or an expiry may be in the past. Each is kept to the microsecond, in the years 0 to
   9999. A retry may bring a deadline forward, and a renewal may bring an expiry forward.

@@ -46,6 +46,10 @@ a name that begins with a dash is taken for an option.
 | `show NAME`, `list` | Prints one, or all of them in order |
 | `check` | Reads every page, and reports any that's damaged or out of date |
 
+Spaces or tabs separate the words of an import. To catch an empty cell, a line of exactly two words
+is refused if any tab comes before the first, or more than one tab comes between them. The import
+then exits with 2, gives the line's number, and queues nothing.
+
 An expiry is *ahead* if it's later than now.
 - `add`, `import` and `retry NAME TIME` refuse a deadline that's later than an expiry that's ahead.
   Once a certificate has expired, any deadline will do.
@@ -157,7 +161,7 @@ memory.
   `retry`, `renewed` and `set-expiry` read only a few pages.
 - That damaged pages and logs are reported, as is a log for another page file, and outdated pages by
   `list`, `expiring` and `check`.
-- Commands that run at the same time, and reading names and times.
+- Commands that run at the same time, and reading names, times and the lines of an import.
 
 **Checked at run time:**
 - The checksum of the log, and of each page that's read.

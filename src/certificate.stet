@@ -119,6 +119,12 @@ pub fn parse_time(text: Str, now: Moment) -> Moment? {
 // A line of an import.
 pub data Entry { name: Name, deadline: Moment, expiry: Moment? }
 
+// With tabs between the columns, two words that aren't in the first two would be misread.
+pub fn has_empty_cell(line: [u8]) -> Bool {
+  indent = line[..line.size - line.trim_start().size]
+  (indent.has('\t') or line.trim().count(byte => byte == '\t') > 1) and line.words().count() == 2
+}
+
 // Reads a line with a name, a deadline and perhaps an expiry.
 pub fn parse_entry(line: [u8], now: Moment) -> Entry? {
   words = (try line.utf8()).words().list()

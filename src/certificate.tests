@@ -24,7 +24,13 @@ test "a name is one word that fits its slot" {
   expect Name.of(each("", "a b", "a\tb", "a\n", "a\u{1b}[2J", "a\u{a0}b")) is none
 }
 
+test "only a line of two words has an empty cell" {
+  expect has_empty_cell(each("\ta b", " \t a b", "\r\ta\tb", "a\t\tb", "a \t \t b\t"))
+  expect not has_empty_cell(each("  a  b", " a \t b", "a\tb\t\t", "\ta\t\tb\t\tc", "\t\ta", "\t\t"))
+}
+
 test "no line of an import can cause a panic" (line: List<u8>, wait: Text) {
+  _ = has_empty_cell(line)
   _ = parse_entry(line, now)
   _ = parse_entry("a +{wait}", now)
   _ = parse_entry("a +1h +{wait}", now)

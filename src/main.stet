@@ -72,6 +72,10 @@ fn read_entries(now: Moment) -> List<Entry> {
     line_number += 1
     line = without_byte_order_marks(raw_line)
     if line.trim().is_empty() { return }
+    if certificate.has_empty_cell(line) {
+      fail BadInput { problem: "line {line_number} has an empty cell" }
+    }
+
     entry = certificate.parse_entry(line, now)
       else fail BadInput { problem: "line {line_number} isn't a valid name and time" }
     entries.push(entry)

@@ -405,7 +405,7 @@ test "a byte-order mark from a second file isn't part of a name" with scenarios 
   })
 }
 
-type Line = entry | indented_entry | blank
+type Line = entry | indented_entry | entry_after_tab | blank
 data ImportFile { has_mark: Bool, has_crlf: Bool, lines: List<Line> }
 
 test "files that are joined import just their entries" (files: List<ImportFile>) with scenarios {
@@ -413,7 +413,8 @@ test "files that are joined import just their entries" (files: List<ImportFile>)
   for file in files {
     if file.has_mark { input.add("\u{feff}") }
     for line in file.lines {
-      if line is :indented_entry { input.add(" \t") }
+      if line is :indented_entry { input.add("  ") }
+      if line is :entry_after_tab { input.add(" \t") }
       if line is not :blank {
         name = "c{names.size}"
         input.add("{name} 2027-01-01")
@@ -426,7 +427,11 @@ test "files that are joined import just their entries" (files: List<ImportFile>)
 
   scenarios.run(main, autostart: false, () => {
     _ = output_of("init")
-    _ = output_of("import", input)
+    if files.flat_map(file => file.lines).find(:entry_after_tab) is some(at) {
+      expect_error("q import", 2, "line {at + 1} has an empty cell", input)
+    }
+
+    _ = output_of("import", input.replace("\t", ""))
     expected = names.sorted().map(name => "{name} 2027-01-01T00:00:00Z 0\n")
     expect output_of("list") == expected.join("")
   })
