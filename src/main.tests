@@ -617,6 +617,20 @@ test "a certificate from before expiries can be given one, and no other changes"
   })
 }
 
+// The last build of version 2 wrote these, and was killed after two of the five pages of a retry.
+const version_2_files = embed "version_2/"
+
+test "a queue of version 2 opens with nothing lost, even halfway through a change" with scenarios {
+  scenarios.run(main, autostart: false, () => {
+    for (name, contents) in version_2_files { scenarios.write_file("q/{name}", contents) }
+    others =
+      List.filled_by(39, n => "c{n + 1} {2101 + n}-01-01T00:00:00Z 0 {2301 + n}-01-01T00:00:00Z\n")
+    expect output_of("list") == others.join("") + "c0 2200-01-01T00:00:00Z 1 2300-01-01T00:00:00Z\n"
+    _ = output_of("remove c0")
+    expect output_of("list") == others.join("") and output_of("check") == ""
+  })
+}
+
 table Change   | arguments: Str | input: Str = "" {
   retry_later  | "q retry c0 2200-01-01"
   retry_sooner | "q retry c45 2000-01-01"
