@@ -502,6 +502,26 @@ test "list, expiring and check report a page that has gone back to what it was" 
   })
 }
 
+fn file_at(path: Str) -> List<u8> { scenarios.read_file_bytes(path) else panic("it's missing") }
+
+test "two outdated pages don't hide each other" with scenarios {
+  scenarios.run(main, autostart: false, () => {
+    _ = output_of("init")
+    entries = List.filled_by(3000, number => "h{number.zero_pad(4)}.example 2027-03-01\n")
+    _ = output_of("import", entries.join(""))
+    earlier = file_at("q/pages")
+    for name in ["h0526", "h2116"] { _ = output_of("retry {name}.example 2027-03-02") }
+    _ = output_of("add new.example 2027-04-01")
+
+    var pages = file_at("q/pages")
+    for at in [47 * 4096, 179 * 4096] { pages[at..][..4096].copy_from(earlier[at..][..4096]) }
+    scenarios.write_file("q/pages", pages)
+    for command in ["list", "expiring", "check"] {
+      expect_error("q {command}", 4, "the queue is damaged: a page is out of date")
+    }
+  })
+}
+
 test "a change isn't reported as done on a full disk" with scenarios {
   with_queue(() => {
     scenarios.set_disk_fault(:full)
