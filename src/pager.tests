@@ -172,6 +172,42 @@ test "a damaged page or log is reported" {
   expect marks() fails Damaged { .. }
 }
 
+// Returns the four bytes that flip just these bits of a page's checksum, if they replace zeros at
+// the end of its body. It runs the CRC backward.
+fn bytes_that_flip(bits: u32) -> [u8; 4] {
+  var state = bits
+  for _ in 0..64 {
+    state = if state >> 31 == 1 { ((state ^ 0x82f6_3b78) <<% 1) | 1 } else { state <<% 1 }
+  }
+
+  state.le_bytes()
+}
+
+type Bits = u32 where it != 0
+
+test "any pages that are put back are found, however alike their changes" (
+  flipped: Bits,
+  is_put_back: [Bool; 8],
+) {
+  io.make_folders("q")
+  for _ in 0..8 { grow_and_mark(1) }
+  earlier = io.read("q/pages")
+  var pager = open("q")
+  for number in 1..8 { pager.write(number, body_size - 4, bytes_that_flip(flipped)) }
+  pager.append()  // So the file as a whole never goes back.
+  pager.commit()
+  seal_at = 2 * page_size - 4
+  expect (earlier.load_le32(seal_at) ^ Fs.files["q/pages"].load_le32(seal_at)) == flipped
+
+  for number in 0..8 {
+    at = number * page_size
+    if is_put_back[number] {
+      Fs.files["q/pages"][at..][..page_size].copy_from(earlier[at..][..page_size])
+      expect marks() fails Damaged { problem: "a page is out of date" }
+    }
+  }
+}
+
 test "a log that's put back after a later change is refused" {
   strand_a_commit_in_the_log()
   earlier = copy Fs.files["q/redo.log"]

@@ -360,6 +360,16 @@ test "a queue that has no total can be read, and gets one with its next change" 
   expect view("q", queue => queue.check()) fails Damaged { problem: "a page is out of date" }
 }
 
+test "a page 0 that's put back from before there was a total is found too" {
+  create("q")
+  add_many(100)
+  remove_total()
+  earlier = copy Fs.files["q/pages"]
+  for name in ["c0", "c99"] { _ = reschedule("q", name, :set_expiry(now + 1h), now) }
+  for number in 0..each(1..=3) { put_back(earlier, number) }
+  expect view("q", queue => queue.check()) fails Damaged { problem: "a page is out of date" }
+}
+
 // The slots, the buckets and the hash are laid out by hand, so nothing else would notice a change
 // that made existing queues unreadable. Such a change needs a new `magic`.
 test "the page file's format stays as it is" {
