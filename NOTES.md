@@ -13,9 +13,9 @@ None.
 5. No page is touched until the change is safe in the redo log, and the log isn't trimmed until the
    pages are safe.
 6. A retry raises that certificate's retry count by one, and changes no other certificate.
-7. A damaged page or log is reported, and never taken for my data. If a page has instead gone back
-   to what it once held, whole and with its old checksum, `list`, `expiring` and `check` report it.
-   A line below says where this stops.
+7. A damaged page or log is reported, and never taken for my data. If pages have instead gone back
+   to what they once held, whole and with their old checksums, `list`, `expiring` and `check` report
+   that, whether it's one or several. README.md says where this stops.
 8. A change is only written to the page file that it was made from. A log that's beside any other is
    reported, and neither file is touched.
 9. No certificate that a command adds or changes is left with a deadline later than an expiry that's
@@ -56,13 +56,7 @@ None.
 - Only `list`, `expiring` and `check` notice an outdated page, since they read the whole file. No
   crash leaves one, but restoring part of a backup can, as can a disk that drops a write after
   syncing it, or deleting a log partway through its replay. The other commands may answer from an
-  outdated page or change it, though a change doesn't hide it from `check`. Nothing notices if all
-  the pages end up as they once were together, as when the whole file is put back, or a log is
-  deleted before its replay.
-- A queue from before expiries is used as it is, with no conversion. After its next change, a build
-  from before then reports it as damaged, since that build would lose its expiries.
-- A queue that was last changed before outdated pages were caught isn't checked for them. Its next
-  change reads the whole file once, and from then on it is.
+  outdated page or change it, though a change doesn't hide it from `check`.
 - Rule 8 goes by page 0. A stray log is still replayed if that page is damaged too, if later changes
   have put the file back exactly as the log found it, or if the log is from before logs named their
   page file. A build from before then can't read today's logs, so run `check` before you go back to

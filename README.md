@@ -83,12 +83,13 @@ with 0. Commands that run at the same time take turns.
 ## How it works
 - **The page file,** `pages`, has 4,096-byte pages, each with a checksum. Each position in the heap
   has 15 children, which share a page, so a million certificates make seven levels. A hash index in
-  the same file finds a name's position by reading one page (src/layout.stet). Page 0 has the total
-  of the other pages' checksums, so `list`, `expiring` and `check` notice a page that's out of date.
-  The other commands don't (NOTES.md).
-- **Expiries** are at the end of the index's pages, since the heap's are full. A queue from before
-  expiries opens as it is, and its certificates have none. Once it's changed, older builds report it
-  as damaged.
+  the same file finds a name's position by reading one page (src/layout.stet). Page 0 has a total of
+  the other pages' checksums, each scrambled first, so `list`, `expiring` and `check` notice pages
+  that are out of date (src/total.stet). The other commands don't (NOTES.md).
+- **Expiries** are at the end of the index's pages, since the heap's are full.
+- **A queue from an older build** opens as it is. If it's from before expiries, its certificates have
+  none. Its next change reads the whole file once, and exits with 4 if a page is damaged or out of
+  date. Otherwise that makes it version 3, which older builds report as damaged.
 - **The redo log,** `redo.log`, holds the new contents of each page that a change touches. It's
   saved first, then the pages are written and synced, and then it's trimmed, by removing it. The
   next command replays a log that a crash left behind, so never delete one (src/pager.stet). The
@@ -168,11 +169,17 @@ memory.
 - That a log goes with the page file, by the checksum of page 0, before it's read from or written
   to that file. If page 0 is damaged, a log from another queue can get through and ruin the file.
 - In `list`, `expiring` and `check` alone, that no page is out of date. Any other command may take a
-  page that has gone back to an earlier version for your data. Nothing notices a whole queue that
-  has gone back. One outdated page is missed about once in four billion times. Two that lost the
-  same kind of change can hide each other much more often: 1 pair in 79,000 in one queue
-  (REVIEWS.md).
+  page that has gone back to an earlier version for your data. Outdated pages are missed about once
+  in four billion times, give or take a factor of two, however many they are and however alike their
+  changes.
 - That no bucket of the index overflows. The hash has a random key, so the odds of that are under
   1 in 10^17 for a bucket, and it would stop the command before it saved anything. Buckets had more
   room before expiries, so the same odds cover an older one that's too full, which would be
   reported as damaged.
+
+## What the files can't show
+- Nothing notices if all the pages end up as they once were together, as when the whole file is put
+  back, or a log is deleted before its replay.
+- Until a queue from before version 3 is changed, two of its outdated pages can hide each other (1
+  pair in 79,000, in one queue), and one from the very first build isn't checked for them at all.
+  What's missed by then stays missed.

@@ -7,6 +7,12 @@
 import ./heap { fanout }
 import ./page { body_size }
 
+// The header begins with one of these. Version 2 added expiries, and version 3 changed the total.
+// Every change makes the file version 3, which keeps out older builds, as they'd spoil those.
+pub const magic = "renewal heap v3\n"
+pub const magic_v2 = "renewal heap v2\n"
+pub const magic_v1 = "renewal heap v1\n"
+
 pub const header_page = 0
 const heap_pages_per_group = 4
 pub const pages_per_group = 1 + heap_pages_per_group

@@ -8,6 +8,7 @@ import ./disk_model { DiskModel, body_of, has_no_garbage, page_at, placeholder, 
 import ./page { Damaged, Page, body_size, page_size }
 import ./redo
 import ./storage { Storage, log_path, pages_path }
+import ./total { Tally, share_of }
 
 const max_cached_pages = 1024
 
@@ -194,23 +195,33 @@ fn Pager.load(edit self, number: Size) -> Page {
 pub fn Pager.check(edit self) {
   claim @only_read_since(old self)
 
-  found = @add_up_seals()
-  @fetch(0)
-  if page.total_in(@fetched(0)) is some(total) and total != found {
-    fail Damaged { problem: "a page is out of date" }
+  _ = @checked_tally()
+}
+
+// Gives a file from before version 3 the total that its new header will call for, so this has to
+// come before that's written. It checks every page, or the new total would hide an outdated one.
+pub fn Pager.upgrade_total(edit self) {
+  claim @only_read_since(old self)
+
+  @stage(0)
+  if total.is_plain(@pending.pages[0]) {
+    tally = @checked_tally()
+    page.set_total(edit @pending.pages[0], tally.total)
   }
 }
 
-fn Pager.add_up_seals(edit self) -> u32 {
+fn Pager.checked_tally(edit self) -> Tally {
   claim @only_read_since(old self) and identical(@pending, old @pending)
 
-  var total: u32 = 0
+  var tally = Tally {}
   for number in 1..@page_count {
     @fetch(number)
-    total +%= page.seal_of(@fetched(number))
+    tally.add(@fetched(number), number)
   }
 
-  total
+  @fetch(0)
+  if not tally.agrees_with(@fetched(0)) { fail Damaged { problem: "a page is out of date" } }
+  tally
 }
 
 // Gives each changed page its checksum, and page 0 their new total. The total is adjusted, and not
@@ -220,15 +231,15 @@ fn Pager.seal(edit self) {
 
   @stage(0)
   if edit @pending.earlier_seals is some(seals) { seals.push(page.seal_of(@pending.pages[0])) }
-  var total = page.total_in(@pending.pages[0]) else @add_up_seals()
+  var sum = page.total_in(@pending.pages[0])
   for number, edit changed in @pending.pages {
     if number == 0 { continue }
-    total -%= page.seal_of(changed)
+    sum -%= share_of(changed, number)
     page.seal(edit changed, number)
-    total +%= page.seal_of(changed)
+    sum +%= share_of(changed, number)
   }
 
-  page.set_total(edit @pending.pages[0], total)
+  page.set_total(edit @pending.pages[0], sum)
   page.seal(edit @pending.pages[0], 0)
 }
 

@@ -5,17 +5,12 @@ import ./certificate { Certificate, Entry, Name, has_no_repeats, times_queued }
 import ./disk_model { DiskModel, page_at, placeholder, recovered }
 import ./heap { Move, after_moves, is_ordered }
 import ./index { Index }
-import ./layout
+import ./layout { magic, magic_v1, magic_v2 }
 import ./page { Damaged }
 import ./pager { Pager }
 import ./schedule { Update, is_in_time, is_outcome }
 import ./slots
 import ./storage { Storage }
-
-// A file of version 1 reads as one whose certificates have no expiry, so it isn't converted. Every
-// change marks it as version 2, to keep out older builds, which would wipe its expiries.
-const magic = "renewal heap v2\n"
-const magic_v1 = "renewal heap v1\n"
 
 data Header { size: Size, index: Index }
 
@@ -227,7 +222,9 @@ fn open(folder: Path, disk: ProofOnly<DiskModel> = placeholder()) -> Queue {
 }
 
 fn decode_header(contents: [u8]) -> Header? {
-  encoded = try (contents.strip_prefix(magic) else contents.strip_prefix(magic_v1))
+  encoded = try (contents.strip_prefix(magic)
+    else contents.strip_prefix(magic_v2)
+    else contents.strip_prefix(magic_v1))
   var at = 0
   bytes.try_decode_at<Header>(encoded, edit at)
 }
@@ -259,6 +256,7 @@ fn save(take queue: Queue) {
     }
   }
 
+  queue.pager.upgrade_total()
   spec earlier = queue.pager.pages
   queue.pager.write(layout.header_page, 0, encode_header(queue.header))
   proof {

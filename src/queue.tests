@@ -339,31 +339,67 @@ test "any page that's put back as it was is found, even after another change" {
   expect view("q", queue => queue.list()) fails Damaged { problem: "a page is out of date" }
 }
 
-// Makes the file what it would have been before page 0 had a total.
-fn remove_total() {
-  var first: page.Page = copy page_of(Fs.files["q/pages"], 0)
-  page.set_total(edit first, 0)
-  page.seal(edit first, 0)
-  put_back(first, 0)
+table OldFormat | magic: Str          | has_total: Bool {
+  first         | "renewal heap v1\n" | false
+  version_1     | "renewal heap v1\n" | true
+  version_2     | "renewal heap v2\n" | true
 }
 
-test "a queue that has no total can be read, and gets one with its next change" {
+// Makes the file what an earlier build would have written.
+fn rewrite_as(format: OldFormat) {
+  var file = copy Fs.files["q/pages"], sum: u32 = 0
+  file[..16].copy_from(format.magic)
+  for number in reverse 0..file.size / 4096 {
+    edit contents = file[number * 4096..][..4096]
+    contents.store_le32(4088, if number == 0 and format.has_total { sum } else { 0 })
+    checksum = crc.crc32c(crc.crc32c(0, u64(number).le_bytes()), contents[..4092])
+    contents.store_le32(4092, checksum)
+    sum +%= checksum
+  }
+
+  Fs.files["q/pages"] = file
+}
+
+test "an older queue can be read, and only its next change reads the whole file" {
   create("q")
-  add_many(100)
-  remove_total()
+  add_many(3000)
+  rewrite_as(each(OldFormat.all))
   earlier = copy Fs.files["q/pages"]
-  expect view("q", queue => queue.list()).size == 100
+  expect view("q", queue => queue.list()).size == 3000
 
   _ = change("q", queue => queue.record("c0", :retry_at(Moment.from_seconds(-1)), now))
+  reads = Disk.read_at.calls.size
+  _ = reschedule("q", "c0", :retry, now)
+  expect Disk.read_at.calls.size - reads <= 10
+
   view("q", queue => queue.check())
   put_back(earlier, layout.place_of(0).page)
   expect view("q", queue => queue.check()) fails Damaged { problem: "a page is out of date" }
 }
 
-test "a page 0 that's put back from before there was a total is found too" {
+test "an older queue's next change may grow it" {
+  create("q")
+  rewrite_as(each(OldFormat.all))
+  add_many(100)
+  expect view("q", queue => queue.list()).size == 100
+}
+
+test "an older queue's next change doesn't hide an outdated page" {
   create("q")
   add_many(100)
-  remove_total()
+  rewrite_as(:version_2)
+  earlier = copy Fs.files["q/pages"]
+  _ = reschedule("q", "c99", :retry, now)
+  rewrite_as(:version_2)
+  put_back(earlier, layout.place_of(99).page)
+  expect reschedule("q", "c0", :retry, now) fails Damaged { problem: "a page is out of date" }
+  expect view("q", queue => queue.check()) fails Damaged { problem: "a page is out of date" }
+}
+
+test "a page 0 that's put back from an older format is found too" {
+  create("q")
+  add_many(100)
+  rewrite_as(each(OldFormat.all))
   earlier = copy Fs.files["q/pages"]
   for name in ["c0", "c99"] { _ = reschedule("q", name, :set_expiry(now + 1h), now) }
   for number in 0..each(1..=3) { put_back(earlier, number) }
@@ -383,11 +419,13 @@ test "the page file's format stays as it is" {
     },
   )
 
-  // Without expiries, only the magic tells it from version 1.
-  expect Fs.files["q/pages"].starts_with("renewal heap v2\n")
-  Fs.files["q/pages"][..16].copy_from("renewal heap v1\n")
+  expect Fs.files["q/pages"].starts_with("renewal heap v3\n")
+  expect page.total_in(copy page_of(Fs.files["q/pages"], 0)) == 2212280938
+
+  // Without expiries, only the magic, the total and the marks tell it from version 1.
+  rewrite_as(:version_1)
   expect page.total_in(copy page_of(Fs.files["q/pages"], 0)) == 2558925219
-  remove_total()
+  rewrite_as(:first)
   expect crc.crc64(0, Fs.files["q/pages"]) == 14156968792181482986
 }
 
