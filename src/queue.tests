@@ -1,6 +1,7 @@
 import crc
 import random
 import system { FakeDisk }
+import ./redo
 
 with Fs, Disk, FileInfo, FileControl = FakeDisk.new()
 
@@ -337,6 +338,31 @@ test "any page that's put back as it was is found, even after another change" {
 
   expect view("q", queue => queue.check()) fails Damaged { problem: "a page is out of date" }
   expect view("q", queue => queue.list()) fails Damaged { problem: "a page is out of date" }
+}
+
+// Leaves the files as a kill would, once a retry had saved its log and written this many pages.
+fn kill_retry(name: Name, pages_written: Size) {
+  Disk.resize.answer_next(:failed(:other))
+  _ = reschedule("q", name, :retry, now)
+  for entry in redo.decode(io.read("q/redo.log")).pages.entry_list()[..pages_written] {
+    io.open_to_write("q/pages").write_at(entry.key * page.page_size, entry.value)
+  }
+}
+
+test "a log isn't replayed on a page file that's halfway through another change" {
+  create("q")
+  add_many(3000)
+  original = io.read("q/pages")
+  kill_retry("c0", 2)
+  halfway = io.read("q/pages")
+  io.remove("q/redo.log")
+  io.save("q/pages", original)
+  kill_retry("c2500", 0)
+  log = io.read("q/redo.log")
+
+  io.save("q/pages", halfway)
+  expect view("q", queue => queue.due(now + 2h).size) fails Damaged { .. }
+  expect io.read("q/pages") == halfway and io.read("q/redo.log") == log
 }
 
 table OldFormat | magic: Str          | has_total: Bool {
