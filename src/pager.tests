@@ -260,6 +260,53 @@ test "a log is replayed on the pages that it came from or led to, and no others"
   }
 }
 
+fn page_in(file: [u8], number: Int) -> [u8]? {
+  file.slice(number * page_size, (number + 1) * page_size)
+}
+
+type Write = lost | torn | whole
+
+// Returns the file as a power cut might leave it, while this log was being written to it.
+fn interrupted(take file: List<u8>, log: [u8], writes: [Write; 6]) -> List<u8> {
+  for number, contents in redo.decode(log).pages {
+    if writes[number] is :lost { continue }
+    at = number * page_size
+    file.grow_to(at + page_size, 0)
+    file[at..][..page_size].copy_from(contents)
+    if writes[number] is :torn { file[at + 512] ^= 1 }
+  }
+
+  file
+}
+
+test "a log is replayed on a half-written file just if its own change could have left that" (
+  edits: Edits,
+  writes: [Write; 6],
+) {
+  versions = versions_after(edits)
+  for other in versions[1..] {
+    file = interrupted(versions[other.from].file, other.log, writes)
+    for logged in versions[1..] {
+      is_its_own = [0, 1, 2, 3, 4, 5].all(number => {
+        (was, becomes) = (page_in(versions[logged.from].file, number), page_in(logged.file, number))
+        found = page_in(file, number) else return was is none
+        was == found
+          or becomes == found
+          or (was != becomes and not page.is_intact(copy found, number))
+      })
+
+      io.save("q/pages", file)
+      io.save("q/redo.log", logged.log)
+      if is_its_own {
+        expect marks() == logged.marks and io.read("q/pages") == logged.file
+      } else {
+        expect open("q") fails Damaged { .. }
+        expect io.read("q/pages") == file and io.read("q/redo.log") == logged.log
+      }
+    }
+  }
+}
+
 test "a commit writes to the pages that it read, and no others" (edits: Edits, moves_folder: Bool) {
   versions = versions_after(edits)
   for opened in 1..versions.size {
