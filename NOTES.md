@@ -17,7 +17,8 @@ None.
    to what they once held, whole and with their old checksums, `list`, `expiring` and `check` report
    that, whether it's one or several. README.md says where this stops.
 8. A change is only written to the page file that it was made from. A log that's beside any other is
-   reported, and neither file is touched.
+   reported, even one that's only halfway through another change, and neither file is touched.
+   README.md says where this stops.
 9. No certificate that a command adds or changes is left with a deadline later than an expiry that's
    ahead, which means later than now.
 10. Failed attempts never change an expiry, or hide a certificate from `expiring`.
@@ -57,10 +58,9 @@ None.
   crash leaves one, but restoring part of a backup can, as can a disk that drops a write after
   syncing it, or deleting a log partway through its replay. The other commands may answer from an
   outdated page or change it, though a change doesn't hide it from `check`.
-- Rule 8 goes by page 0. A stray log is still replayed if that page is damaged too, if later changes
-  have put the file back exactly as the log found it, or if the log is from before logs named their
-  page file. A build from before then can't read today's logs, so run `check` before you go back to
-  one.
+- While a log is waiting, a damaged or outdated page that it doesn't replace stops every command
+  with 4, and neither file is touched. That's how a file looks halfway through another change.
+- A build from before version 3 can't read today's logs.
 - If another folder or page file is moved into place during a change, the command exits with 5. It
   leaves the new pages alone, but may leave its log there, in place of any that came with them.
   Nothing guards against copying over `pages` while a command is running.

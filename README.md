@@ -92,9 +92,10 @@ with 0. Commands that run at the same time take turns.
   date. Otherwise that makes it version 3, which older builds report as damaged.
 - **The redo log,** `redo.log`, holds the new contents of each page that a change touches. It's
   saved first, then the pages are written and synced, and then it's trimmed, by removing it. The
-  next command replays a log that a crash left behind, so never delete one (src/pager.stet). The
-  exception is a log that's reported as being for another page file, as after copying a backup over
-  an old folder. Move that one away, and run `check`.
+  next command replays a log that a crash left behind, so never delete one (src/pager.stet). It
+  first reads the whole page file, to see that the log belongs to it. If the log is reported as being
+  for another page file, as after copying a backup over an old folder, move it away, put in that
+  file's own log if it had one, and run `check`.
 
 With a million certificates, the file took 326 MB, with expiries or without. `add`, `retry`,
 `renewed`, `set-expiry`, `remove` and `next` took 1 to 4 ms, though a change waits for four syncs,
@@ -158,16 +159,16 @@ memory.
   keeps no leftover links. The answers are compared with a simple model, and with `sort` on 100,000
   certificates.
 - That a refused command changes nothing, as when one line of an import is refused.
-- That a queue from before expiries opens with nothing lost, even with a log waiting, and that
+- That a queue from an older build opens with nothing lost, even with a log waiting, and that
   `retry`, `renewed` and `set-expiry` read only a few pages.
-- That damaged pages and logs are reported, as is a log for another page file, and outdated pages by
-  `list`, `expiring` and `check`.
+- That damaged pages and logs are reported, as is a log for another page file, even a half-written
+  one, and any set of outdated pages by `list`, `expiring` and `check`.
 - Commands that run at the same time, and reading names, times and the lines of an import.
 
 **Checked at run time:**
 - The checksum of the log, and of each page that's read.
-- That a log goes with the page file, by the checksum of page 0, before it's read from or written
-  to that file. If page 0 is damaged, a log from another queue can get through and ruin the file.
+- That a waiting log goes with the page file, before it's read from or replayed. Each page that it
+  replaces has to be as it found it, as it leaves it, or torn. The rest have to give its total.
 - In `list`, `expiring` and `check` alone, that no page is out of date. Any other command may take a
   page that has gone back to an earlier version for your data. Outdated pages are missed about once
   in four billion times, give or take a factor of two, however many they are and however alike their
@@ -183,3 +184,9 @@ memory.
 - Until a queue from before version 3 is changed, two of its outdated pages can hide each other (1
   pair in 79,000, in one queue), and one from the very first build isn't checked for them at all.
   What's missed by then stays missed.
+- A stray log is replayed if its own change could have left the page file as it is. That's so if the
+  file is a copy of the one that the log was made from, if later changes have put it back exactly so,
+  or if it only differs in torn pages that the log replaces. The result is the log's own queue.
+- A log from before version 3 doesn't say what it replaces, apart from page 0. So it's also replayed
+  if another change has only written pages that it replaces. The rest are checked by that version's
+  weaker total, or for the very first build's logs, only by their own checksums.

@@ -29,6 +29,10 @@ pub fn seal_of(page: Page) -> u32 { page.load_le32(checksum_at) }
 
 pub fn is_intact(page: Page, number: Size) -> Bool { seal_of(page) == checksum(page, number) }
 
+pub fn check(page: Page, number: Size) {
+  if not is_intact(page, number) { fail Damaged { problem: "page {number} fails its checksum" } }
+}
+
 pub fn total_in(page: Page) -> u32 { page.load_le32(total_at) }
 
 pub fn set_total(edit page: Page, total: u32) { page.store_le32(total_at, total) }

@@ -71,8 +71,13 @@ pub fn open(folder: Path, disk: ProofOnly<DiskModel> = placeholder()) -> Pager {
     fail Damaged { problem: "the page file has been cut short" }
   }
 
-  pending = unfinished
-    else redo.Record { old_page_count: size / page_size, pages: Map(), earlier_seals: [] }
+  pending = unfinished else redo.Record {
+    old_page_count: size / page_size,
+    pages: Map(),
+    earlier_seals: [],
+    other_earlier_seals: Map(),
+  }
+
   var page_count = pending.old_page_count
   for number, _ in pending.pages { page_count = max(page_count, number + 1) }
   prove if storage.is_faithful { pages == recovered(storage.disk.pages, pending) }
@@ -184,8 +189,8 @@ fn Pager.stage(edit self, number: Size) {
 
 fn Pager.load(edit self, number: Size) -> Page {
   if number < @page_count and @storage.read_page(number) is some(loaded) {
-    if page.is_intact(loaded, number) { return loaded }
-    fail Damaged { problem: "page {number} fails its checksum" }
+    page.check(loaded, number)
+    return loaded
   }
 
   fail Damaged { problem: "page {number} is missing" }
@@ -230,7 +235,7 @@ fn Pager.seal(edit self) {
   claim @only_read_since(old self)
 
   @stage(0)
-  if edit @pending.earlier_seals is some(seals) { seals.push(page.seal_of(@pending.pages[0])) }
+  @pending.note_seals()
   var sum = page.total_in(@pending.pages[0])
   for number, edit changed in @pending.pages {
     if number == 0 { continue }

@@ -140,7 +140,12 @@ test "a log from before logs named their page file is still replayed" {
   strand_a_commit_in_the_log()
   Fs.free_bytes = 1_000_000
   record = redo.decode(io.read("q/redo.log"))
-  io.save("q/redo.log", redo.encode(redo.Record { ..record, earlier_seals: none }))
+  io.save("q/redo.log", redo.encode(redo.Record {
+    ..record,
+    earlier_seals: none,
+    other_earlier_seals: none,
+  }))
+
   expect marks() == [2, 2, 3]
 }
 

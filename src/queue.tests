@@ -358,8 +358,11 @@ test "a log isn't replayed on a page file that's halfway through another change"
   io.remove("q/redo.log")
   io.save("q/pages", original)
   kill_retry("c2500", 0)
-  log = io.read("q/redo.log")
+  var record = redo.decode(io.read("q/redo.log"))
+  if each(false, true) { record.other_earlier_seals = none }  // as before version 3
+  log = redo.encode(record)
 
+  io.save("q/redo.log", log)
   io.save("q/pages", halfway)
   expect view("q", queue => queue.due(now + 2h).size) fails Damaged { .. }
   expect io.read("q/pages") == halfway and io.read("q/redo.log") == log

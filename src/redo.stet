@@ -9,18 +9,34 @@ pub data Record {
   old_page_count: Size,    // how many pages the file had before the change
   pages: Map<Size, Page>,  // each page that was changed or added, by its number
 
-  // The checksums that page 0 had before each change in this record. They cover the total of the
-  // other pages', so they tell one version of the file from another. Older logs don't have them.
+  // The checksums that page 0 had before each change in this record, and the same for its other
+  // pages. Logs from before version 3 don't have the second, and the oldest have neither.
   earlier_seals: List<u32>? = none,
+  other_earlier_seals: Map<Size, List<u32>>? = none,
 }
 
 Record is Bytes { is_saved = true }
 
-// Returns whether a crash could have left this as page 0 of the record's own file.
-pub fn Record.goes_with(self, first: Page) -> Bool {
-  earlier = @earlier_seals else return true
-  is_torn = not page.is_intact(first, 0)
-  is_torn or earlier.has(page.seal_of(first)) or @pages.get(0) == first
+// Notes what each page replaces. This has to come before they're sealed again.
+pub fn Record.note_seals(edit self) {
+  claim @old_page_count == old @old_page_count and identical(@pages, old @pages)
+
+  for number, contents in @pages {
+    seal = page.seal_of(contents)
+    if number == 0 {
+      if edit @earlier_seals is some(seals) { seals.push(seal) }
+    } else if edit @other_earlier_seals is some(seals) {
+      seals.get_or_insert(number, []).push(seal)
+    }
+  }
+}
+
+// Returns whether a crash could have left this, in place of one of the record's pages.
+pub fn Record.may_leave(self, found: Page, number: Size) -> Bool {
+  seals = if number == 0 { @earlier_seals } else { @other_earlier_seals?.get(number) }
+  earlier = seals else return true
+  is_torn = not page.is_intact(found, number)
+  is_torn or earlier.has(page.seal_of(found)) or @pages.get(number) == found
 }
 
 // The number of pages that the file has after the change.

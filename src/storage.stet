@@ -7,6 +7,7 @@ import io
 import ./disk_model { DiskModel, body_of, has_no_garbage, page_at, recovered }
 import ./page { Damaged, Page, page_size }
 import ./redo { Record }
+import ./total { Tally }
 
 // The folder is locked for as long as this lasts.
 pub type Storage {
@@ -44,7 +45,7 @@ pub fn Storage.read_log(edit self) -> Record? {
   claim if succeeds and @is_faithful { @disk.may_hold(recovered(@disk.pages, result)) }
 
   found = read_record(log_path(@folder))
-  if found is some(record) { check_goes_with(record, open_if_there(pages_path(@folder))) }
+  if found is some(record) { check_every_page(record, open_if_there(pages_path(@folder))) }
   @is_faithful = proof_only(@is_faithful and any log in @disk.logs { identical(log, found) })
   found
 }
@@ -60,8 +61,38 @@ fn check_goes_with(record: Record, file: read io.File?) {
     fail Damaged { problem: "the page file has been cut short" }
   }
 
-  if file?.read_exact(0, page_size) is some(first) and not record.goes_with(first) {
+  if file?.read_exact(0, page_size) is some(first) and not record.may_leave(first, 0) {
     fail Damaged { problem: "the redo log is for another page file" }
+  }
+}
+
+// Replaying a record on any file but its own would cut that short, and mix their pages. Page 0
+// can't show that by itself, since the file may be halfway through another change.
+fn check_every_page(record: Record, file: read io.File?) {
+  size = file?.size() else 0
+  if size / page_size < record.old_page_count {
+    fail Damaged { problem: "the page file has been cut short" }
+  }
+
+  stray = "the redo log is for another page file"
+  var replayed = Tally {}
+  for number in 0..size.ceil_div(page_size) {
+    found: Page = file?.read_exact(number * page_size, page_size) else page.blank()  // It's torn.
+    if record.pages.has(number) {
+      if not record.may_leave(found, number) { fail Damaged { problem: stray } }
+    } else {
+      if number >= record.old_page_count { fail Damaged { problem: stray } }
+      page.check(found, number)
+      replayed.add(found, number)
+    }
+  }
+
+  for number, contents in record.pages {
+    if number > 0 { replayed.add(contents, number) }
+  }
+
+  if not (record.pages.get(0) is some(first) and replayed.agrees_with(first)) {
+    fail Damaged { problem: "{stray}, or a page is out of date" }
   }
 }
 
