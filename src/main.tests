@@ -605,6 +605,32 @@ test "a log from an earlier backup is refused, and costs no certificate" with sc
   })
 }
 
+fn move(from: Path, to: Path) {
+  scenarios.main_host().run_function(() => io.rename(from, to))
+}
+
+// Makes a change, which can't get further than the log.
+fn leave_in_log(arguments: Str) {
+  scenarios.main_host().edit_disk(disk => disk.max_file_size = 10 * 4096)
+  expect run_command(arguments).stderr.contains("only in the redo log")
+  scenarios.main_host().edit_disk(disk => disk.max_file_size = 1 << 30)
+}
+
+test "a backup that's moved in during a retry's last sync keeps its log" with scenarios {
+  with_full_queue(() => {
+    scenarios.write_file("backup/pages", file_at("q/pages"))
+    leave_in_log("backup add new 2000-01-01")
+    scenarios.set_disk_fault(:slow(1s))
+    retry = scenarios.start_command("q retry c5 2200-01-01")
+    expect retry.wait_for_exit(3500ms) is none  // It makes four syncs.
+    move("q", "old")
+    move("backup", "q")
+    scenarios.set_disk_fault(:ok)
+    expect retry.wait_for_exit(1m) == 5
+    expect output_of("next") == "new 2000-01-01T00:00:00Z 0\n" and output_of("check") == ""
+  })
+}
+
 // The last build before expiries wrote these files. Its last add is only in the log.
 const old_files = embed "before_expiries/"
 
