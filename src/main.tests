@@ -1,4 +1,5 @@
 // These tests run the real main on a simulated machine.
+import sim
 import tasks
 import server/scenarios { CommandResult, check_all_or_nothing, check_concurrent, run_command }
 
@@ -628,6 +629,63 @@ test "a backup that's moved in during a retry's last sync keeps its log" with sc
     scenarios.set_disk_fault(:ok)
     expect retry.wait_for_exit(1m) == 5
     expect output_of("next") == "new 2000-01-01T00:00:00Z 0\n" and output_of("check") == ""
+  })
+}
+
+table Restore    | moves_folder: Bool | has_log: Bool {
+  folder         | true               | false
+  folder_and_log | true               | true
+  pages          | false              | false
+  pages_and_log  | false              | true
+}
+
+fn Restore.carry_out(self) {
+  if @moves_folder {
+    move("q", "old")
+    move("backup", "q")
+  } else {
+    move("backup/pages", "q/pages")
+    if @has_log { move("backup/redo.log", "q/redo.log") }
+  }
+}
+
+fn files_in(folder: Path) -> Map<Text, List<u8>> {
+  scenarios.main_host().run_function(() => {
+    Map.of(io.list_names(folder), name => (copy name, io.read("{folder}/{name}")))
+  })
+}
+
+// The backup starts as an exact copy, so nothing in its pages shows that it's another queue.
+test "whenever a backup is moved in, it's left as it came, and a change exits with 5"
+    with scenarios {
+  set_time_limit(120s)
+  restore = each(Restore.all)
+  (command, recovers) = each(("retry c5", false), ("retry c5", true), ("show c5", true))
+  operation = each(3..=130)  // The first two open the queue.
+  with_full_queue(() => {
+    scenarios.write_file("backup/pages", file_at("q/pages"))
+    if restore.has_log { leave_in_log("backup add theirs 2000-01-01") }
+    if recovers { leave_in_log("q add ours 2000-01-01") }
+    (backup, our_log) = (files_in("backup"), scenarios.read_file_bytes("q/redo.log"))
+
+    (outcome, moved) = sim.pause_at_file_operation(
+      operation,
+      1m,
+      () => run_command("q {command}"),
+      _ => restore.carry_out(),
+    )
+    if operation == 130 { expect moved is none }  // None was left out.
+    if moved is none { return }
+    expect (outcome.exit_code, outcome.stdout)
+      == if command == "show c5" { (0, "c5 2105-01-01T00:00:00Z 0\n") } else { (5, "") }
+
+    // A page file that comes alone may land beside the log that was waiting.
+    var found = files_in("q")
+    if restore is :pages {
+      found.retain((name, contents) => name != "redo.log" or our_log != contents)
+    }
+
+    expect found == backup
   })
 }
 
