@@ -24,7 +24,10 @@ None.
 10. Failed attempts never change an expiry, or hide a certificate from `expiring`.
 11. Recording an expiry is no attempt at renewal: it changes no retry count, and no other
     certificate.
-12. When `set-expiry` moves a deadline, it leaves at least a third of the remaining time for renewing.
+12. When `set-expiry` moves a deadline, it leaves at least a third of the remaining time for
+    renewing.
+13. No command harms a backup that's moved into place while it runs, log included. README.md says
+    where this stops.
 
 ## Other rules that a user would notice
 - Only `init` makes a queue, so a mistyped folder is an error, and never an empty queue.
@@ -61,8 +64,9 @@ None.
 - While a log is waiting, a damaged or outdated page that it doesn't replace stops every command
   with 4, and neither file is touched. That's how a file looks halfway through another change.
 - A build from before version 3 can't read today's logs.
-- If another folder or page file is moved into place during a change, the command exits with 5. It
-  leaves the new pages alone, but may leave its log there, in place of any that came with them.
-  Nothing guards against copying over `pages` while a command is running.
+- If another folder, page file or log is moved into place during a change, the command exits with 5,
+  even if it was still waiting for its turn, and even if that's an exact copy. One that would have
+  been refused may still exit with 1, 2 or 4. A command that only reads answers from the files that
+  it opened, and warns if it has to leave their log waiting.
 - Damage is reported, and not repaired. To back a queue up or restore it, copy its whole folder to a
   new one while no command is running. Copying over an old folder can leave that one's log behind.

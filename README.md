@@ -96,6 +96,10 @@ with 0. Commands that run at the same time take turns.
   first reads the whole page file, to see that the log belongs to it. If the log is reported as being
   for another page file, as after copying a backup over an old folder, move it away, put in that
   file's own log if it had one, and run `check`.
+- **A backup may be moved in** while a command runs. The command holds its folder and files open, and
+  changes only those. A change then exits with 5, and a command that only reads answers from the
+  queue that it opened. A log comes and goes by way of `.redo.log.spare`, so that one which was moved
+  in can be put back (src/log_file.stet). A crash may leave that file, and the next change removes it.
 
 With a million certificates, the file took 326 MB, with expiries or without. `add`, `retry`,
 `renewed`, `set-expiry`, `remove` and `next` took 1 to 4 ms, though a change waits for four syncs,
@@ -130,19 +134,19 @@ memory.
   time for renewing.
 - The scheduling code refuses a retry or a renewal exactly when the rules above say to, or when the
   deadline would be after the year 9999. It never refuses a `set-expiry` (src/schedule.stet).
-- The page file is only written after the log has been saved durably, and the log is only removed
-  after those writes have been synced. No other code writes to the queue's files.
+- The page file is only written after the log has been synced, named and had its name synced. The log
+  is only removed after those writes have been synced, or once the page file is found to have been
+  replaced. No other code writes to the queue's files.
 - A log or a page file that can't be opened is only taken as missing if the system says that it is.
 - A certificate, its expiry, the file's header and the log each read back as they were written.
 
 **Where the proofs stop:**
 - The model assumes that a log is replaced whole, that a write can tear its own page but no other,
   that a sync which succeeds is durable, and that reads give what was written. It assumes that the
-  queue was undamaged, and that the lock keeps other runs out. The few lines in src/storage.stet
-  that keep the model in step with the real calls are taken on trust.
-- The proofs, with or without the model, assume that nothing else changes or moves the files. If you
-  move a backup into place during a command, that command can exit with 0 though its change is lost,
-  and can damage the backup (REVIEWS.md).
+  queue was undamaged, and that the lock keeps other runs out. That the model keeps in step with
+  the real calls, in src/storage.stet and src/log_file.stet, is taken on trust.
+- The proofs, with or without the model, assume that nothing else changes or moves the files. What
+  happens when a backup is moved in is only tested.
 - They say that a command which succeeds is right, and not that it succeeds. That recovery finishes,
   and that a sound queue isn't reported as damaged, are only tested.
 - For an add, import or removal, the edit is proved and so is the saving, but it's only tested that
@@ -163,12 +167,15 @@ memory.
   `retry`, `renewed` and `set-expiry` read only a few pages.
 - That damaged pages and logs are reported, as is a log for another page file, even a half-written
   one, and any set of outdated pages by `list`, `expiring` and `check`.
+- That a backup is left as it came, at whichever file operation it's moved in.
 - Commands that run at the same time, and reading names, times and the lines of an import.
 
 **Checked at run time:**
 - The checksum of the log, and of each page that's read.
 - That a waiting log goes with the page file, before it's read from or replayed. Each page that it
   replaces has to be as it found it, as it leaves it, or torn. The rest have to give its total.
+- That the file that's written is the one that was read, and that the folder and its files are still
+  in place, before a log is saved and again before a change is reported as done.
 - In `list`, `expiring` and `check` alone, that no page is out of date. Any other command may take a
   page that has gone back to an earlier version for your data. Outdated pages are missed about once
   in four billion times, give or take a factor of two, however many they are and however alike their
@@ -190,3 +197,13 @@ memory.
 - A log from before version 3 doesn't say what it replaces, apart from page 0. So it's also replayed
   if another change has only written pages that it replaces. The rest are checked by that version's
   weaker total, or for the very first build's logs, only by their own checksums.
+- It's safest to move a backup in as a whole folder. If its files are moved in one at a time:
+  - A log that arrives before its page file may be taken for the queue's own, as above. So move
+    `pages` first.
+  - The old queue's log stays beside the new page file if it was already waiting, or if the command
+    is killed or its disk fails. The next command treats it as any stray log.
+  - A log that arrives in the instant that the command replaces or removes its own is put back. But a
+    crash just then leaves it as `.redo.log.spare`, and on a disk that can't swap two names, such as
+    NFS, replacing overwrites it.
+- Copying over `pages` or `redo.log` while a command runs isn't noticed, since it's still the same
+  file. Nor is a hard link to `pages` a backup.

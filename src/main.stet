@@ -7,9 +7,17 @@ import ./page { Damaged }
 import ./pager { Unconfirmed }
 import ./queue { Refusal }
 import ./schedule { Update, Conflict, TooDistant }
+import ./storage { Storage }
 
 // There's no way round the redo log.
-claim never uses files except [files.read, io.make_folders, io.lock, pager.write_through]
+claim never uses files except [
+  files.read,
+  io.make_folders,
+  io.Folder.open_to_edit,
+  io.Folder.lock,
+  pager.write_through,
+  Storage.withdraw_log,
+]
 
 // Nor is there a way round the functions that are proved to leave a sound queue.
 claim never uses pager.write_through except [pager.open, queue.save]

@@ -1,4 +1,5 @@
 // These tests run the real main on a simulated machine.
+import file_details
 import sim
 import tasks
 import server/scenarios { CommandResult, check_all_or_nothing, check_concurrent, run_command }
@@ -607,7 +608,7 @@ test "a log from an earlier backup is refused, and costs no certificate" with sc
 }
 
 fn move(from: Path, to: Path) {
-  scenarios.main_host().run_function(() => io.rename(from, to))
+  scenarios.main_host().run_function(() => io.rename(from, to, durable: false))
 }
 
 // Makes a change, which can't get further than the log.
@@ -619,11 +620,12 @@ fn leave_in_log(arguments: Str) {
 
 test "a backup that's moved in during a retry's last sync keeps its log" with scenarios {
   with_full_queue(() => {
-    scenarios.write_file("backup/pages", file_at("q/pages"))
+    before = file_at("q/pages")
+    scenarios.write_file("backup/pages", before)
     leave_in_log("backup add new 2000-01-01")
     scenarios.set_disk_fault(:slow(1s))
     retry = scenarios.start_command("q retry c5 2200-01-01")
-    expect retry.wait_for_exit(3500ms) is none  // It makes four syncs.
+    scenarios.wait_for(1m, () => file_at("q/pages") != before)
     move("q", "old")
     move("backup", "q")
     scenarios.set_disk_fault(:ok)
@@ -661,31 +663,56 @@ test "whenever a backup is moved in, it's left as it came, and a change exits wi
   set_time_limit(120s)
   restore = each(Restore.all)
   (command, recovers) = each(("retry c5", false), ("retry c5", true), ("show c5", true))
-  operation = each(3..=130)  // The first two open the queue.
   with_full_queue(() => {
     scenarios.write_file("backup/pages", file_at("q/pages"))
     if restore.has_log { leave_in_log("backup add theirs 2000-01-01") }
     if recovers { leave_in_log("q add ours 2000-01-01") }
-    (backup, our_log) = (files_in("backup"), scenarios.read_file_bytes("q/redo.log"))
+    (ours, backup) = (files_in("q"), files_in("backup"))
 
-    (outcome, moved) = sim.pause_at_file_operation(
-      operation,
-      1m,
-      () => run_command("q {command}"),
-      _ => restore.carry_out(),
-    )
-    if operation == 130 { expect moved is none }  // None was left out.
-    if moved is none { return }
-    expect (outcome.exit_code, outcome.stdout)
-      == if command == "show c5" { (0, "c5 2105-01-01T00:00:00Z 0\n") } else { (5, "") }
+    var answers = List<(Int, Text)>()
+    loop {
+      (outcome, moved) = sim.pause_at_file_operation(
+        5 + answers.size,  // The first four open the folder and the page file.
+        1m,
+        () => run_command("q {command}"),
+        _ => restore.carry_out(),
+      )
+      if moved is none { break }
+      answers.push((outcome.exit_code, outcome.stdout))
 
-    // A page file that comes alone may land beside the log that was waiting.
-    var found = files_in("q")
-    if restore is :pages {
-      found.retain((name, contents) => name != "redo.log" or our_log != contents)
+      // A page file that comes alone may land beside the log that was waiting.
+      var found = files_in("q")
+      if restore is :pages {
+        found.retain((name, contents) => name != "redo.log" or ours.get(name) != contents)
+      }
+
+      expect found == backup
+      scenarios.main_host().run_function(() => {
+        io.remove_tree("q")
+        io.remove_tree("old")
+      })
+
+      for name, contents in ours { scenarios.write_file("q/{name}", contents) }
+      for name, contents in backup { scenarios.write_file("backup/{name}", contents) }
     }
 
-    expect found == backup
+    // The last operation only gives up the lock, and by then the command is done.
+    expect answers.pop()?.0 == 0
+    expected: (Int, Text) = if command == "show c5" {
+      (0, "c5 2105-01-01T00:00:00Z 0\n")
+    } else {
+      (5, "")
+    }
+
+    for answer in answers { expect answer == expected }
+  })
+}
+
+test "a page file that's a link is still followed" with scenarios {
+  with_queue(() => {
+    move("q/pages", "q/real")
+    scenarios.main_host().run_function(() => file_details.make_symlink("real", "q/pages"))
+    expect output_of("retry a 2027-04-01") == output_of("show a") and output_of("check") == ""
   })
 }
 

@@ -5,14 +5,15 @@
 // to commit its record again.
 import io
 import ./disk_model { DiskModel, body_of, has_no_garbage, page_at, placeholder, recovered }
+import ./log_file
 import ./page { Damaged, Page, body_size, page_size }
 import ./redo
-import ./storage { Storage, log_path, pages_path }
+import ./storage { Replaced, Storage }
 import ./total { Tally, share_of }
 
 const max_cached_pages = 1024
 
-// Saving the log failed, which can happen even after it has taken effect, or the page file was
+// Saving the log failed, which can happen even after it has taken effect, or the queue was
 // replaced during the change.
 pub data Unconfirmed { cause: io.Error }
 
@@ -65,7 +66,7 @@ pub fn open(folder: Path, disk: ProofOnly<DiskModel> = placeholder()) -> Pager {
   unfinished = recover(edit storage)
   spec pages = recovered(storage.disk.pages, unfinished)
   prove if storage.is_faithful { has_no_garbage(pages) }
-  file_size = storage.open_pages()
+  file_size = storage.pages_size()
   size = file_size else 0
   if unfinished is none and file_size is not none and (size == 0 or size % page_size != 0) {
     fail Damaged { problem: "the page file has been cut short" }
@@ -108,7 +109,7 @@ fn recover(edit storage: Storage) -> redo.Record? {
     match e {
       Unconfirmed(failure) => warn_of_unfinished(failure.cause)
       io.Error(cause) => warn_of_unfinished(cause)
-      Damaged(damage) => fail damage
+      Replaced(failure) => warn_of_unfinished(failure.cause)
     }
 
     return record
@@ -251,7 +252,8 @@ fn Pager.seal(edit self) {
 // Saves every change, and ends the turn. Once this returns, no crash can lose them.
 pub fn Pager.commit(take self) {
   require @page_count > 0  // An empty page file would look as if it had been cut short.
-  claim if succeeds { io.save returned _ and Storage.save_log returned _ }
+  claim if succeeds { log_file.save returned _ and Storage.save_log returned _ }
+  claim before Storage.withdraw_log(_) { write_through failed Replaced }
   claim before Storage.save_log(storage, record) {
     if storage.is_faithful {
       @is_faithful() and recovered(storage.disk.pages, record) == @pages
@@ -265,9 +267,18 @@ pub fn Pager.commit(take self) {
       // Once the log has it, the change is done, even if the page file has to catch up later.
       io.Error(cause) => warn_of_unfinished(cause)
       Unconfirmed(failure) => fail failure
-      Damaged(_) => fail Unconfirmed { cause: io.error(pages_path(@storage.folder), :changed) }
+      Replaced(failure) => {
+        // A log that has an earlier change too is kept, since that one may have been reported.
+        if @pending.has_one_change() {
+          @storage.withdraw_log() catch cause { fail Unconfirmed { cause } }
+        }
+
+        fail Unconfirmed { cause: failure.cause }
+      }
     }
   }
+
+  @storage.check_in_place() catch cause { fail Unconfirmed { cause } }
 }
 
 fn write_through(edit storage: Storage, record: redo.Record) {
@@ -287,7 +298,7 @@ fn write_through(edit storage: Storage, record: redo.Record) {
   }
 
   claim storage.is_faithful == (old storage).is_faithful
-  claim fails Unconfirmed(_) or (Storage.save_log returned _ and io.save returned _)
+  claim fails Unconfirmed(_) or (Storage.save_log returned _ and log_file.save returned _)
   claim before Storage.save_log(saving, saved) {
     identical(saved, record)
       and saving.disk.pages == (old storage).disk.pages
@@ -295,30 +306,25 @@ fn write_through(edit storage: Storage, record: redo.Record) {
   }
 
   // No page is touched until the log is durable, and the log stays until the pages are.
-  claim before io.save(path, log, durable) {
-    path == log_path((old storage).folder)
-      and durable
-      and last redo.encode(record) returned encoded
-      and log == encoded
+  claim before log_file.save(_, _, log) {
+    last redo.encode(record) returned encoded and log == encoded
   }
 
-  claim before io.open_to_write(_, _, _) { io.save returned _ }
-  claim before io.File.resize(_, _) { io.save returned _ }
-  claim before io.File.write_at(_, _, _) { io.save returned _ and io.File.sync never called }
-  claim before io.remove(path, _) {
-    path == log_path((old storage).folder)
-      and io.File.sync returned _
-      and io.File.write_at never failed
-  }
-
+  claim before io.open_to_write(_, _, _) { log_file.save returned _ }
+  claim before io.Folder.create_new(_, _, _, _, _) { log_file.save returned _ }
+  claim before io.File.resize(_, _) { log_file.save returned _ }
+  claim before io.File.write_at(_, _, _) { log_file.save returned _ and io.File.sync never called }
+  claim before log_file.remove(_, _) { io.File.sync returned _ and io.File.write_at never failed }
   claim never uses files except [
     files.read,
-    io.save,
+    log_file.save,
     io.open_to_write,
+    io.Folder.create_new,
+    io.Folder.sync,
     io.File.resize,
     io.File.write_at,
     io.File.sync,
-    io.remove,
+    log_file.remove,
   ]
 
   storage.save_log(record) catch cause { fail Unconfirmed { cause } }
@@ -327,7 +333,6 @@ fn write_through(edit storage: Storage, record: redo.Record) {
   // them may never save them.
   storage.cut(record)
   for number, contents in record.pages {
-    invariant storage.folder == (old storage).folder
     invariant storage.is_faithful == (old storage).is_faithful
     invariant identical(storage.disk.logs, [some(record)])
     invariant recovered(storage.disk.pages, record) == changed

@@ -106,6 +106,14 @@ test "a commit after a failed recovery keeps the change that was in the log" {
   expect marks() == [4, 2, 3]
 }
 
+test "a disk that can't swap names, or refuse to replace one, still recovers" {
+  Fs.supports_swaps = false
+  Fs.supports_new_renames = false
+  strand_a_commit_in_the_log()
+  Fs.free_bytes = 1_000_000
+  expect marks() == [2, 2, 3] and io.list_names("q") == ["pages"]
+}
+
 test "a commit may fail on top of one that's unfinished, and then the power" {
   set_time_limit(120s)
   start_with_two_pages()
@@ -238,9 +246,8 @@ fn versions_after(edits: Edits) -> List<Version> {
     var pager = open("q")
     if from == 0 or edited.grows { pager.append() }
     pager.write(Int(edited.page) % pager.page_count, 0, [u8(versions.size)])
-    Fs.denied = ["q/pages"]  // This keeps the log from being trimmed.
+    Disk.resize.answer_next(:failed(:other))  // This keeps the log from being trimmed.
     pager.commit()
-    Fs.denied = []
     log = io.read("q/redo.log")
     replayed = marks()
     versions.push(Version { file: io.read("q/pages"), marks: replayed, from, log })
@@ -316,11 +323,9 @@ test "a commit writes to the pages that it read, and no others" (edits: Edits, m
   versions = versions_after(edits)
   for opened in 1..versions.size {
     for found, replacement in versions {
-      io.remove("q/redo.log")
       io.save("q/pages", versions[opened].file)
-      var pager = open("q"), changed = copy versions[opened].marks
+      var pager = open("q")
       pager.write(0, 0, [99])
-      changed[0] = 99
 
       if moves_folder {
         io.rename("q", "old-{opened}-{found}")
@@ -328,16 +333,20 @@ test "a commit writes to the pages that it read, and no others" (edits: Edits, m
       }
 
       io.save("q/pages", replacement.file)
-      if found == opened {
-        pager.commit()
-        expect marks() == changed
-      } else {
-        expect pager.commit() fails Unconfirmed { .. }
-        expect open("q") fails Damaged { .. }
-        expect io.read("q/pages") == replacement.file
-      }
+      expect pager.commit() fails Unconfirmed { .. }
+      expect io.list_names("q") == ["pages"] and io.read("q/pages") == replacement.file
     }
   }
+}
+
+test "a first commit leaves no log beside a page file that has been moved in" {
+  start_with_two_pages()
+  io.rename("q/pages", "backup")
+  var pager = open("q")
+  pager.append()
+  io.rename("backup", "q/pages")
+  expect pager.commit() fails Unconfirmed { .. }
+  expect marks() == [2, 2]
 }
 
 test "a page file that's cut short is reported" {

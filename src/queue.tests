@@ -234,7 +234,6 @@ test "a backup that's moved into place during a change loses nothing" {
     io.rename("backup", "q")
   }) fails pager.Unconfirmed { .. }
 
-  io.remove("q/redo.log")
   expect view("q", queue => queue.list()).size == 100
 }
 
@@ -252,7 +251,7 @@ test "a change to one of 3,000 certificates reads only a few of the 256 pages" {
   expect Fs.files["q/pages"].size == 256 * page.page_size
   reads = Disk.read_at.calls.size
   _ = change("q", queue => queue.record("c0", :retry_at(Moment.from_seconds(5000)), now))
-  expect 0 < Disk.read_at.calls.size - reads <= 10  // the header twice, and two for each level
+  expect 0 < Disk.read_at.calls.size - reads <= 9  // the header, and two for each level
 }
 
 test "expiries cost a retry or a renewal at most one more page for each level" {

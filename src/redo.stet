@@ -31,6 +31,8 @@ pub fn Record.note_seals(edit self) {
   }
 }
 
+pub fn Record.has_one_change(self) -> Bool { @earlier_seals?.size == 1 }
+
 // Returns whether a crash could have left this, in place of one of the record's pages.
 pub fn Record.may_leave(self, found: Page, number: Size) -> Bool {
   seals = if number == 0 { @earlier_seals } else { @other_earlier_seals?.get(number) }

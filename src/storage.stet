@@ -3,18 +3,30 @@
 // Each method keeps a model of the disk in step with its call. It first moves the model to where
 // an interrupted call would leave it, so a call that's killed leaves it as one that fails does, and
 // the claims cover both.
+//
+// The lock doesn't keep a backup from being moved in. So the folder and its files are held open,
+// and only those are changed, whatever has taken their names.
 import io
 import ./disk_model { DiskModel, body_of, has_no_garbage, page_at, recovered }
+import ./log_file { is_same }
 import ./page { Damaged, Page, page_size }
 import ./redo { Record }
 import ./total { Tally }
 
+const pages_name = "pages"
+
+// The page file that was opened has either been removed, or was moved before it could be written.
+pub data Replaced { cause: io.Error }
+
 // The folder is locked for as long as this lasts.
 pub type Storage {
-  pub readonly folder: Path,
+  path: Path,
+  folder: io.Folder,
   lock: io.Lock,
-  reader: io.File? = none,
-  writer: io.File? = none,
+  reader: io.File?,
+  writer: io.File? = none,  // the same file, once it's needed
+  log: io.File? = none,
+  was_moved_in: Bool = false,  // The page file came after this run began, so it's only read.
   pub readonly disk: ProofOnly<DiskModel>,
 
   // The disk was undamaged at first, and each read has given what the model says. This is the
@@ -26,49 +38,71 @@ pub type Storage {
   claim every method {
     if @is_faithful { old @is_faithful }
   }
-  claim every method except [read_log, open_pages, read_page] { @is_faithful == old @is_faithful }
+  claim every method except [read_log, pages_size, read_page] { @is_faithful == old @is_faithful }
 
-pub fn pages_path(folder: Path) -> Path { "{folder}/pages" }
-
-pub fn log_path(folder: Path) -> Path { "{folder}/redo.log" }
+fn pages_path(folder: Path) -> Path { "{folder}/pages" }
 
 // Waits until no other run is using the folder.
-pub fn Storage.new(folder: Path, disk: ProofOnly<DiskModel>) -> Storage {
+pub fn Storage.new(path: Path, disk: ProofOnly<DiskModel>) -> Storage {
   spec is_undamaged = every log in disk.logs { has_no_garbage(recovered(disk.pages, log)) }
-  Storage { folder, lock: io.lock("{folder}/"), disk, is_faithful: proof_only(is_undamaged) }
+  folder = io.Folder.open_to_edit("{path}/")
+  reader = open_reader(folder, path)
+  lock = folder.lock()
+  Storage { path, folder, lock, reader, disk, is_faithful: proof_only(is_undamaged) }
+}
+
+fn open_reader(folder: io.Folder, path: Path) -> io.File? {
+  claim if succeeds and result is none {
+    io.Folder.open failed io.Error { reason: :missing, .. }
+      or io.open failed io.Error { reason: :missing, .. }
+  }
+
+  (folder.open(pages_name) catch io.Error { reason: :link, .. } {
+    io.open(pages_path(path))
+  }) catch io.Error { reason: :missing, .. } {
+    return none
+  }
+}
+
+// Fails unless the queue's path still leads to the folder and the files that this run began with.
+pub fn Storage.check_in_place(self) {
+  is_in_place = not @was_moved_in
+    and log_file.is_in_place(@folder, @log)
+    and io.stat(@path) is some(found)
+    and @folder.stat() is some(opened)
+    and found.is_same_file(opened)
+    and is_same(io.stat(pages_path(@path)), @reader)
+  if not is_in_place { fail io.error(@path, :changed) }
 }
 
 // It fails if there's a log that doesn't go with the page file.
 pub fn Storage.read_log(edit self) -> Record? {
-  claim if succeeds and result is none { io.read failed io.Error { reason: :missing, .. } }
+  claim if succeeds and result is none {
+    io.Folder.open(path: "redo.log") failed io.Error { reason: :missing, .. }
+  }
+
+  claim if succeeds and @reader is none { open_reader returned none }
   claim identical(@disk, old @disk)
   claim if succeeds and @is_faithful { @disk.may_hold(recovered(@disk.pages, result)) }
 
-  found = read_record(log_path(@folder))
-  if found is some(record) { check_every_page(record, open_if_there(pages_path(@folder))) }
+  // The log has to be the one that was beside the page file, even if both have just been moved in.
+  loop {
+    @log = log_file.open(@folder)
+    latest = open_reader(@folder, @path)
+    if is_same(latest?.stat(), @reader) { break }
+    if @reader is not none { @was_moved_in = true }
+    @reader = latest
+  }
+
+  found: Record? = if @log is some(file) { redo.decode(file.read_all()) } else { none }
+  if found is some(record) { check_goes_with(record, @reader) }
   @is_faithful = proof_only(@is_faithful and any log in @disk.logs { identical(log, found) })
   found
 }
 
-fn read_record(path: Path) -> Record? {
-  log = io.read(path) catch io.Error { reason: :missing, .. } { return none }
-  redo.decode(log)
-}
-
-// Replaying a record on any file but its own would cut that short, and mix their pages.
-fn check_goes_with(record: Record, file: read io.File?) {
-  if (file?.size() else 0) / page_size < record.old_page_count {
-    fail Damaged { problem: "the page file has been cut short" }
-  }
-
-  if file?.read_exact(0, page_size) is some(first) and not record.may_leave(first, 0) {
-    fail Damaged { problem: "the redo log is for another page file" }
-  }
-}
-
 // Replaying a record on any file but its own would cut that short, and mix their pages. Page 0
 // can't show that by itself, since the file may be halfway through another change.
-fn check_every_page(record: Record, file: read io.File?) {
+fn check_goes_with(record: Record, file: read io.File?) {
   size = file?.size() else 0
   if size / page_size < record.old_page_count {
     fail Damaged { problem: "the page file has been cut short" }
@@ -97,21 +131,16 @@ fn check_every_page(record: Record, file: read io.File?) {
 }
 
 // Returns the page file's size in bytes, or none if there's no such file.
-pub fn Storage.open_pages(edit self) -> Size? {
-  claim if succeeds and result is none { io.open failed io.Error { reason: :missing, .. } }
+pub fn Storage.pages_size(edit self) -> Size? {
+  claim if succeeds and result is none { @reader is none }
   claim identical(@disk, old @disk)
 
-  @reader = open_if_there(pages_path(@folder))
   size: Size? = if @reader is some(file) { file.size() } else { none }
   @is_faithful = proof_only(
     @is_faithful
       and if has_no_garbage(@disk.pages) { (size else 0) == @disk.pages.size * page_size },
   )
   size
-}
-
-fn open_if_there(path: Path) -> io.File? {
-  io.open(path) catch io.Error { reason: :missing, .. } { return none }
 }
 
 // Returns none if the file ends first.
@@ -127,38 +156,60 @@ pub fn Storage.read_page(edit self, number: Size) -> Page? {
 }
 
 pub fn Storage.save_log(edit self, record: Record) {
-  claim if succeeds { io.save returned _ }
+  claim if succeeds { log_file.save returned _ }
   claim identical(
     @disk,
     if succeeds { (old @disk).log_saved(record) } else { (old @disk).replacing_log(record) },
   )
 
   @disk = proof_only(@disk.replacing_log(record))
-  io.save(log_path(@folder), redo.encode(record))
+  @check_in_place()
+  log_file.save(@folder, edit @log, redo.encode(record))
   @disk = proof_only(@disk.log_saved(record))
 }
 
 // Opens the page file for writing, and cuts it to the size that it had before this change.
 pub fn Storage.cut(edit self, change: Record) {
   proved require every log in @disk.logs { identical(log, some(change)) }
-  claim before io.open_to_write(path, _, _) { path == pages_path(old @folder) }
+  claim before io.open_to_write(path, _, _) { path == pages_path(old @path) }
   claim before io.File.resize(_, size) { size == change.old_page_count * page_size }
   claim if succeeds { io.File.resize returned _ }
 
-  // The lock doesn't keep the file from being replaced, so it's the one that's open that counts.
+  // The file that's opened for writing has been found to be the one that was read.
   claim before io.File.resize(file, _) {
-    last check_goes_with(record, checked) returned _
-      and identical(record, change)
-      and checked?.handle == file.handle
+    (old @writer)?.handle == file.handle
+      or (last is_same(found, held) returned true
+        and (old @reader is none or held?.handle == (old @reader)?.handle)
+        and any io.File.stat(checked) returned stat {
+          checked.handle == file.handle and identical(found, some(stat))
+        })
   }
 
   count = change.old_page_count
   @disk = proof_only(@disk.cutting(count))
-  file = io.open_to_write(pages_path(@folder))
-  check_goes_with(change, file)
+  if @writer is none {
+    @open_writer() catch cause {
+      if cause.reason is :changed | :exists | :missing { fail Replaced { cause } }
+      fail cause
+    }
+  }
+
+  @folder.sync()  // The file may be new.
+  file = @writer else panic("it has been opened")
   file.resize(count * page_size)
-  @writer = file
   @disk = proof_only(@disk.cut(count))
+}
+
+fn Storage.open_writer(edit self) {
+  file = if @reader is none {
+    @folder.create_new(pages_name, replacing: none)
+  } else {
+    io.open_to_write(pages_path(@path), create: false)
+  }
+
+  if @reader is none { @reader = @folder.open(pages_name) }
+  if not is_same(file.stat(), @reader) { fail file.error(:changed) }
+  @writer = file
 }
 
 pub fn Storage.write_page(edit self, number: Size, contents: Page) {
@@ -182,7 +233,10 @@ pub fn Storage.sync_pages(edit self) {
   file = @writer else panic("the file is cut before it's synced")
   spec synced = @disk.synced()
   @disk = proof_only(@disk.syncing())
-  file.sync()
+  file.sync() catch io.Error { reason: :missing, .. } {
+    fail Replaced { cause: file.error(:changed) }
+  }
+
   @disk = proof_only(synced)
 }
 
@@ -192,5 +246,9 @@ pub fn Storage.remove_log(edit self) {
   proved require @disk.may_hold(@disk.pages)
 
   @disk = proof_only(@disk.replacing_log(none))
-  io.remove(log_path(@folder), durable: false)
+  log_file.remove(@folder, edit @log)
 }
+
+// Takes back a log whose page file was replaced, as it would keep the new one from being used. The
+// model has no such step, since it assumes that no file is moved.
+pub fn Storage.withdraw_log(edit self) { log_file.remove(@folder, edit @log) }

@@ -1,0 +1,91 @@
+// Saves and removes the redo log, but never one that has been moved into its place.
+//
+// That could happen just after any look at the name. So a log is first taken to a spare name, and
+// put back if it turns out not to be the one that this run holds open.
+import io
+
+const name = "redo.log"
+const spare = ".redo.log.spare"
+
+pub fn open(folder: io.Folder) -> io.File? {
+  folder.open(name) catch io.Error { reason: :missing, .. } { return none }
+}
+
+// Returns whether this is the file that's held, or there's neither.
+pub fn is_same(found: io.Stat?, held: read io.File?) -> Bool {
+  file = held else return found is none
+  found is some(stat) and stat.is_same_file(file.stat())
+}
+
+pub fn is_in_place(folder: io.Folder, held: read io.File?) -> Bool {
+  is_same(folder.stat(name), held)
+}
+
+// Saves a log whole and durably, in place of any that's held, and then holds that one.
+pub fn save(folder: io.Folder, edit held: io.File?, contents: [u8]) {
+  // It only gets its name once all of it has been synced, and then the name is synced too.
+  claim before io.Folder.stage(_, _, data, at, _, _, _) { data == contents and at == spare }
+  claim before io.Folder.sync(_, path) {
+    if path == spare { io.Folder.stage returned _ } else { put_in_place returned _ }
+  }
+
+  claim before put_in_place(_, _) { io.Folder.sync(path: spare) returned _ }
+  claim if succeeds { io.Folder.sync(path: "") returned _ }
+  claim before io.Folder.remove(_, path, _) { path == spare }
+  claim never uses files except [
+    files.read,
+    io.Folder.remove,
+    io.Folder.stage,
+    io.Folder.sync,
+    put_in_place,
+  ]
+
+  if folder.exists(spare) { folder.remove(spare, durable: false) }  // A crash left it.
+  {
+    folder.stage(name, contents, at: spare, durable: false)
+    folder.sync(spare)
+  } catch e {
+    fail folder.error(name, e.reason)
+  }
+
+  saved = folder.open(spare)
+  put_in_place(folder, held) catch e {
+    if is_same(folder.stat(spare), saved) { folder.remove(spare, durable: false) }
+    fail e
+  }
+
+  earlier = replace(edit held, saved)
+  folder.sync()
+  if earlier is not none { folder.remove(spare, durable: false) }
+}
+
+fn put_in_place(folder: io.Folder, held: read io.File?) {
+  claim if succeeds {
+    io.Folder.rename_new(from: spare, to: name) returned _
+      or io.Folder.swap(from: spare, to: name) returned true
+      or io.Folder.rename(from: spare, to: name) returned _
+  }
+
+  if held is none {
+    folder.rename_new(spare, name, durable: false)
+  } else if not is_in_place(folder, held) {
+    fail folder.error(name, :changed)
+  } else if not folder.swap(spare, name, durable: false) {
+    folder.rename(spare, name, durable: false)  // This disk can't swap names.
+  } else if not is_same(folder.stat(spare), held) {
+    _ = folder.swap(spare, name)
+    fail folder.error(name, :changed)
+  }
+}
+
+// Removes the log that's held, if it's still there. This isn't synced.
+pub fn remove(folder: io.Folder, edit held: io.File?) {
+  if not is_in_place(folder, held) { return }
+  folder.rename(name, spare, durable: false)
+  removed = held.take()
+  if is_same(folder.stat(spare), removed) {
+    folder.remove(spare, durable: false)
+  } else {
+    folder.rename_new(spare, name)
+  }
+}
