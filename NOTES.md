@@ -67,6 +67,7 @@ None.
 - If another folder, page file or log is moved into place during a change, the command exits with 5,
   even if it was still waiting for its turn, and even if that's an exact copy. One that would have
   been refused may still exit with 1, 2 or 4. A command that only reads answers from the files that
-  it opened, and warns if it has to leave their log waiting.
+  it opened, and warns if it has to leave their log waiting. It exits with 5 too if the move has left
+  it with a log and a page file that don't go together.
 - Damage is reported, and not repaired. To back a queue up or restore it, copy its whole folder to a
   new one while no command is running. Copying over an old folder can leave that one's log behind.

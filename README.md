@@ -200,6 +200,8 @@ memory.
 - It's safest to move a backup in as a whole folder. If its files are moved in one at a time:
   - A log that arrives before its page file may be taken for the queue's own, as above. So move
     `pages` first.
+  - A command that found no page file, and is still waiting for its turn, takes them for a queue that
+    `init` has just made.
   - The old queue's log stays beside the new page file if it was already waiting, or if the command
     is killed or its disk fails. The next command treats it as any stray log.
   - A log that arrives in the instant that the command replaces or removes its own is put back. But a

@@ -708,6 +708,21 @@ test "whenever a backup is moved in, it's left as it came, and a change exits wi
   })
 }
 
+test "a change exits with 5 if another page file lands beside its log, as it waits its turn"
+    with scenarios {
+  with_full_queue(() => {
+    expect run_command("backup init").exit_code == 0
+    leave_in_log("q add ours 2000-01-01")
+    files = (file_at("backup/pages"), file_at("q/redo.log"))
+    lock = scenarios.main_host().run_function(() => io.lock("q/"))
+    retry = scenarios.start_command("q retry c5")
+    expect retry.wait_for_exit(1s) is none
+    move("backup/pages", "q/pages")
+    _ = take lock
+    expect retry.wait_for_exit(1m) == 5 and (file_at("q/pages"), file_at("q/redo.log")) == files
+  })
+}
+
 test "a page file that's a link is still followed" with scenarios {
   with_queue(() => {
     move("q/pages", "q/real")

@@ -99,7 +99,12 @@ fn recover(edit storage: Storage) -> redo.Record? {
     }
   }
 
-  record = try storage.read_log()
+  found = storage.read_log() catch Damaged(damage) {
+    confirm_in_place(storage)
+    fail damage
+  }
+
+  record = try found
   prove if storage.is_faithful {
     (old storage).disk.may_hold(recovered(storage.disk.pages, record))
   }
@@ -278,7 +283,11 @@ pub fn Pager.commit(take self) {
     }
   }
 
-  @storage.check_in_place() catch cause { fail Unconfirmed { cause } }
+  confirm_in_place(@storage)
+}
+
+fn confirm_in_place(storage: Storage) {
+  storage.check_in_place() catch cause { fail Unconfirmed { cause } }
 }
 
 fn write_through(edit storage: Storage, record: redo.Record) {
