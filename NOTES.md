@@ -1,7 +1,9 @@
 # Notes
 
 ## Open questions about the spec
-None.
+- **Should a queue's own log replay if some other page is damaged or out of date?** The files then
+  look just as they do halfway through another change. Here rule 8 wins: every command exits with 4,
+  and touches neither file, until that page is put right.
 
 ## Rules that must always hold
 1. The certificate that I'm offered next is the one due soonest, and ties always go the same way.
@@ -61,8 +63,6 @@ None.
   crash leaves one, but restoring part of a backup can, as can a disk that drops a write after
   syncing it, or deleting a log partway through its replay. The other commands may answer from an
   outdated page or change it, though a change doesn't hide it from `check`.
-- While a log is waiting, a damaged or outdated page that it doesn't replace stops every command
-  with 4, and neither file is touched. That's how a file looks halfway through another change.
 - A build from before version 3 can't read today's logs.
 - If another folder, page file or log is moved into place during a change, the command exits with 5,
   even if it was still waiting for its turn, and even if that's an exact copy. One that would have

@@ -60,8 +60,8 @@ An expiry is *ahead* if it's later than now.
   expiry. It refuses an expiry that isn't ahead, or that the certificate already has.
 - `set-expiry` takes any expiry, even one that has passed, and keeps the retry count. It keeps the
   deadline too, unless the new expiry is ahead and earlier than the deadline. Then the deadline is
-  two thirds of the way from now to that expiry. If the certificate already has that expiry, it's
-  printed as it is.
+  two thirds of the way from now to that expiry, rounded down to the microsecond. If the certificate
+  already has that expiry, it's printed as it is.
 - `expiring` includes those that have expired, and leaves out those with no expiry. Ties go by name.
 
 | Exit code | What it means |
@@ -104,7 +104,7 @@ with 0. Commands that run at the same time take turns.
 With a million certificates, the file took 326 MB, with expiries or without. `add`, `retry`,
 `renewed`, `set-expiry`, `remove` and `next` took 1 to 4 ms, though a change waits for four syncs,
 which depend on the disk. `expiring` took 0.3 to 0.6 s. Importing them all took 1.9 s and 745 MB of
-memory.
+memory. Recovering from a killed retry took 0.1 s, as did an older queue's first change.
 
 ## What's proved, and what's tested
 **Proved, on a model of the disk** (src/disk_model.stet):
@@ -174,8 +174,9 @@ memory.
 - The checksum of the log, and of each page that's read.
 - That a waiting log goes with the page file, before it's read from or replayed. Each page that it
   replaces has to be as it found it, as it leaves it, or torn. The rest have to give its total.
-- That the file that's written is the one that was read, and that the folder and its files are still
-  in place, before a log is saved and again before a change is reported as done.
+- That the page file that's written is the one that was read.
+- That the folder and its files are still in place, before a log is saved and again before a change
+  is reported as done. A move after that last look counts as coming after the command.
 - In `list`, `expiring` and `check` alone, that no page is out of date. Any other command may take a
   page that has gone back to an earlier version for your data. Outdated pages are missed about once
   in four billion times, give or take a factor of two, however many they are and however alike their
@@ -200,8 +201,8 @@ memory.
 - It's safest to move a backup in as a whole folder. If its files are moved in one at a time:
   - A log that arrives before its page file may be taken for the queue's own, as above. So move
     `pages` first.
-  - A command that found no page file, and is still waiting for its turn, takes them for a queue that
-    `init` has just made.
+  - A command that found no page file, and is still waiting for its turn, takes the backup for a
+    queue that `init` has just made.
   - The old queue's log stays beside the new page file if it was already waiting, or if the command
     is killed or its disk fails. The next command treats it as any stray log.
   - A log that arrives in the instant that the command replaces or removes its own is put back. But a
