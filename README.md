@@ -85,7 +85,7 @@ with 0. Commands that run at the same time take turns.
   has 15 children, which share a page, so a million certificates make seven levels. A hash index in
   the same file finds a name's position by reading one page (src/layout.stet). Page 0 has a total of
   the other pages' checksums, each scrambled first, so `list`, `expiring` and `check` notice pages
-  that are out of date (src/total.stet). The other commands don't (NOTES.md).
+  that are out of date (src/total.stet). The other commands don't.
 - **Expiries** are at the end of the index's pages, since the heap's are full.
 - **A queue from an older build** opens as it is. If it's from before expiries, its certificates have
   none. Its next change reads the whole file once, and exits with 4 if a page is damaged or out of
@@ -186,7 +186,16 @@ memory. Recovering from a killed retry took 0.1 s, as did an older queue's first
   room before expiries, so the same odds cover an older one that's too full, which would be
   reported as damaged.
 
-## What the files can't show
+## Limits
+- Damage is reported, and not repaired. To back a queue up or restore it, copy its whole folder to a
+  new one while no command is running. Copying over an old folder can leave that one's log behind.
+- A queue's own log is refused while some other page is damaged or out of date, since the files then
+  look just as they do halfway through another change. Every command exits with 4, and touches
+  neither file, until that page is put right.
+- The page file never shrinks. Later certificates reuse the room.
+- A build from before version 3 can't read today's logs.
+- No crash leaves an outdated page, but restoring part of a backup can, as can a disk that drops a
+  write after syncing it, or deleting a log partway through its replay.
 - Nothing notices if all the pages end up as they once were together, as when the whole file is put
   back, or a log is deleted before its replay.
 - Until a queue from before version 3 is changed, two of its outdated pages can hide each other (1
