@@ -99,6 +99,10 @@ fn recover(edit storage: Storage) -> redo.Record? {
     }
   }
 
+  // A log is only replayed, or read from, once it has been found to go with the page file.
+  claim before write_through(_, record) { has_been_checked(record) }
+  claim if succeeds and result is some(record) { has_been_checked(record) }
+
   found = storage.read_log() catch Damaged(damage) {
     confirm_in_place(storage)
     fail damage
@@ -121,6 +125,10 @@ fn recover(edit storage: Storage) -> redo.Record? {
   }
 
   none
+}
+
+spec fn has_been_checked(record: redo.Record) -> Bool {
+  last storage.check_goes_with(checked, _) returned _ and identical(checked, record)
 }
 
 // Looks at a page's body, with this turn's changes.

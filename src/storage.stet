@@ -82,6 +82,12 @@ pub fn Storage.read_log(edit self) -> Record? {
   }
 
   claim if succeeds and @reader is none { open_reader returned none }
+  claim if succeeds and result is some(record) {
+    last check_goes_with(checked, file) returned _
+      and identical(checked, record)
+      and file?.handle == @reader?.handle
+  }
+
   claim identical(@disk, old @disk)
   claim if succeeds and @is_faithful { @disk.may_hold(recovered(@disk.pages, result)) }
 
