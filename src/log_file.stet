@@ -80,6 +80,33 @@ fn put_in_place(folder: io.Folder, held: read io.File?) {
 
 // Removes the log that's held, if it's still there. This isn't synced.
 pub fn remove(folder: io.Folder, edit held: io.File?) {
+  // It only removes what it has taken from the log's name, and found to be the log that's held.
+  claim before io.Folder.rename(_, from, to, _, into) {
+    from == name and to == spare and into is none
+  }
+
+  claim before io.Folder.remove(_, path, _) {
+    path == spare
+      and io.Folder.rename returned _
+      and last is_same(found, removed) returned true
+      and removed?.handle == (old held)?.handle
+      and last io.Folder.stat(_, looked_at) returned stat
+      and looked_at == spare
+      and identical(found, stat)
+  }
+
+  // Anything else is put back.
+  claim before io.Folder.rename_new(_, from, to, _, into) {
+    from == spare and to == name and into is none
+  }
+
+  claim never uses files except [
+    files.read,
+    io.Folder.remove,
+    io.Folder.rename,
+    io.Folder.rename_new,
+  ]
+
   if not is_in_place(folder, held) { return }
   folder.rename(name, spare, durable: false)
   removed = held.take()
