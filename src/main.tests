@@ -634,6 +634,30 @@ test "a backup that's moved in during a retry's last sync keeps its log" with sc
   })
 }
 
+test "a log with a change that was reported as done is kept, though its page file is replaced"
+    with scenarios {
+  with_full_queue(() => {
+    expect run_command("backup init").exit_code == 0
+    (before, backup) = (file_at("q/pages"), file_at("backup/pages"))
+    leave_in_log("q add ours 2000-01-01")
+    logged = file_at("q/pages")
+
+    // The retry's recovery fails, so its own log has the add too.
+    scenarios.main_host().edit_disk(disk => disk.failing_changes = [0])
+    scenarios.set_disk_fault(:slow(1s))
+    retry = scenarios.start_command("q retry c5 2200-01-01")
+    scenarios.wait_for(1m, () => file_at("q/pages") != logged)
+    move("backup/pages", "q/pages")
+    scenarios.set_disk_fault(:ok)
+    expect retry.wait_for_exit(1m) == 5
+    expect file_at("q/pages") == backup and files_in("q").has("redo.log")
+
+    scenarios.write_file("q/pages", before)
+    expect output_of("next") == "ours 2000-01-01T00:00:00Z 0\n" and output_of("check") == ""
+    expect output_of("show c5") == "c5 2200-01-01T00:00:00Z 1\n"
+  })
+}
+
 table Restore    | moves_folder: Bool | has_log: Bool {
   folder         | true               | false
   folder_and_log | true               | true
