@@ -3,18 +3,13 @@
 // That could happen just after any look at the name. So a log is first taken to a spare name, and
 // put back if it turns out not to be the one that this run holds open.
 import io
+import ./held_file { Replaced, is_same }
 
 const name = "redo.log"
 const spare = ".redo.log.spare"
 
 pub fn open(folder: io.Folder) -> io.File? {
   folder.open(name) catch io.Error { reason: :missing, .. } { return none }
-}
-
-// Returns whether this is the file that's held, or there's neither.
-pub fn is_same(found: io.Stat?, held: read io.File?) -> Bool {
-  file = held else return found is none
-  found is some(stat) and stat.is_same_file(file.stat())
 }
 
 pub fn is_in_place(folder: io.Folder, held: read io.File?) -> Bool {
@@ -67,14 +62,17 @@ fn put_in_place(folder: io.Folder, held: read io.File?) {
   }
 
   if held is none {
-    folder.rename_new(spare, name, durable: false)
+    folder.rename_new(spare, name, durable: false) catch io.Error(cause) {
+      if cause.reason is :exists { fail Replaced { cause } }
+      fail cause
+    }
   } else if not is_in_place(folder, held) {
-    fail folder.error(name, :changed)
+    fail Replaced { cause: folder.error(name, :changed) }
   } else if not folder.swap(spare, name, durable: false) {
     folder.rename(spare, name, durable: false)  // This disk can't swap names.
   } else if not is_same(folder.stat(spare), held) {
     _ = folder.swap(spare, name)
-    fail folder.error(name, :changed)
+    fail Replaced { cause: folder.error(name, :changed) }
   }
 }
 

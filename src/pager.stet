@@ -3,18 +3,28 @@
 // Edits stay in memory until `commit`, which saves them in the redo log, writes them to the page
 // file, and trims the log. So there's a log only if a commit was interrupted, and recovery is just
 // to commit its record again.
+//
+// The storage fails with an io.Error if the disk does, and with Replaced if a backup has been moved
+// in. What that means for the command depends on when it happens:
+//
+//                                    io.Error      Replaced
+//     in a recovery                  a warning     a warning
+//     until a commit's log is saved  Unconfirmed   Unconfirmed
+//     while its pages are written    a warning     Unconfirmed, and the log may be withdrawn
+//     at its last look               Unconfirmed   Unconfirmed
 import io
 import ./disk_model { DiskModel, body_of, has_no_garbage, page_at, placeholder, recovered }
+import ./held_file { Replaced }
 import ./log_file
 import ./page { Damaged, Page, body_size, page_size }
 import ./redo
-import ./storage { Replaced, Storage }
+import ./storage { Storage }
 import ./total { Tally, share_of }
 
 const max_cached_pages = 1024
 
-// Saving the log failed, which can happen even after it has taken effect, or the queue was
-// replaced during the change.
+// The change may or may not have been saved. Saving a log can fail even after it has taken effect,
+// and a change that was saved in a replaced queue isn't in the one that's there now.
 pub data Unconfirmed { cause: io.Error }
 
 // One turn at the folder. Other runs wait until it's committed or dropped.
@@ -104,6 +114,8 @@ fn recover(edit storage: Storage) -> redo.Record? {
   claim if succeeds and result is some(record) { has_been_checked(record) }
 
   found = storage.read_log() catch Damaged(damage) {
+    // A page file that has just been moved in beside the old queue's log looks like damage. Then
+    // it's the move that's reported.
     confirm_in_place(storage)
     fail damage
   }
@@ -116,9 +128,7 @@ fn recover(edit storage: Storage) -> redo.Record? {
   // The log is saved again, because a log that can be read may not have reached the disk.
   write_through(edit storage, record) catch e {
     match e {
-      Unconfirmed(failure) => warn_of_unfinished(failure.cause)
-      io.Error(cause) => warn_of_unfinished(cause)
-      Replaced(failure) => warn_of_unfinished(failure.cause)
+      io.Error(cause) | Replaced { cause } | Unconfirmed { cause } => warn_of_unfinished(cause)
     }
 
     return record
@@ -295,7 +305,11 @@ pub fn Pager.commit(take self) {
 }
 
 fn confirm_in_place(storage: Storage) {
-  storage.check_in_place() catch cause { fail Unconfirmed { cause } }
+  storage.check_in_place() catch e {
+    match e {
+      io.Error(cause) | Replaced { cause } => fail Unconfirmed { cause }
+    }
+  }
 }
 
 fn write_through(edit storage: Storage, record: redo.Record) {
@@ -344,7 +358,11 @@ fn write_through(edit storage: Storage, record: redo.Record) {
     log_file.remove,
   ]
 
-  storage.save_log(record) catch cause { fail Unconfirmed { cause } }
+  storage.save_log(record) catch e {
+    match e {
+      io.Error(cause) | Replaced { cause } => fail Unconfirmed { cause }
+    }
+  }
 
   // Pages that an earlier try added are cut off first. If that try's sync failed, writing over
   // them may never save them.

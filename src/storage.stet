@@ -4,19 +4,16 @@
 // an interrupted call would leave it, so a call that's killed leaves it as one that fails does, and
 // the claims cover both.
 //
-// The lock doesn't keep a backup from being moved in. So the folder and its files are held open,
-// and only those are changed, whatever has taken their names.
+// A method fails with Replaced if it finds that a backup has been moved in (see held_file.stet).
 import io
 import ./disk_model { DiskModel, body_of, has_no_garbage, page_at, recovered }
-import ./log_file { is_same }
+import ./held_file { Replaced, is_same }
+import ./log_file
 import ./page { Damaged, Page, page_size }
 import ./redo { Record }
 import ./total { Tally }
 
 const pages_name = "pages"
-
-// The page file that was opened has either been removed, or was moved before it could be written.
-pub data Replaced { cause: io.Error }
 
 // The folder is locked for as long as this lasts.
 pub type Storage {
@@ -26,7 +23,10 @@ pub type Storage {
   reader: io.File?,
   writer: io.File? = none,  // the same file, once it's needed
   log: io.File? = none,
-  was_moved_in: Bool = false,  // The page file came after this run began, so it's only read.
+
+  // One that was found before anything had been read. The new files can still be read, so it's
+  // left for `check_in_place` to fail with.
+  replaced: Replaced? = none,
   pub readonly disk: ProofOnly<DiskModel>,
 
   // The disk was undamaged at first, and each read has given what the model says. This is the
@@ -66,13 +66,13 @@ fn open_reader(folder: io.Folder, path: Path) -> io.File? {
 
 // Fails unless the queue's path still leads to the folder and the files that this run began with.
 pub fn Storage.check_in_place(self) {
-  is_in_place = not @was_moved_in
-    and log_file.is_in_place(@folder, @log)
+  if @replaced is some(replaced) { fail replaced }
+  is_in_place = log_file.is_in_place(@folder, @log)
     and io.stat(@path) is some(found)
     and @folder.stat() is some(opened)
     and found.is_same_file(opened)
     and is_same(io.stat(pages_path(@path)), @reader)
-  if not is_in_place { fail io.error(@path, :changed) }
+  if not is_in_place { fail Replaced { cause: io.error(@path, :changed) } }
 }
 
 // It fails if there's a log that doesn't go with the page file.
@@ -96,7 +96,7 @@ pub fn Storage.read_log(edit self) -> Record? {
     @log = log_file.open(@folder)
     latest = open_reader(@folder, @path)
     if is_same(latest?.stat(), @reader) { break }
-    if @reader is not none { @was_moved_in = true }
+    if @reader is not none { @replaced = Replaced { cause: io.error(@path, :changed) } }
     @reader = latest
   }
 
@@ -194,7 +194,7 @@ pub fn Storage.cut(edit self, change: Record) {
   count = change.old_page_count
   @disk = proof_only(@disk.cutting(count))
   if @writer is none {
-    @open_writer() catch cause {
+    @open_writer() catch io.Error(cause) {
       if cause.reason is :changed | :exists | :missing { fail Replaced { cause } }
       fail cause
     }
@@ -214,7 +214,7 @@ fn Storage.open_writer(edit self) {
   }
 
   if @reader is none { @reader = @folder.open(pages_name) }
-  if not is_same(file.stat(), @reader) { fail file.error(:changed) }
+  if not is_same(file.stat(), @reader) { fail Replaced { cause: file.error(:changed) } }
   @writer = file
 }
 
