@@ -364,6 +364,8 @@ fn write_through(edit storage: Storage, record: redo.Record) {
     }
   }
 
+  storage.open_for_writing()
+
   // Pages that an earlier try added are cut off first. If that try's sync failed, writing over
   // them may never save them.
   storage.cut(record)

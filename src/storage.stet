@@ -22,11 +22,12 @@ pub type Storage {
   lock: io.Lock,
   reader: io.File?,
   writer: io.File? = none,  // the same file, once it's needed
-  log: io.File? = none,
+  log: io.File?,
 
-  // One that was found before anything had been read. The new files can still be read, so it's
-  // left for `check_in_place` to fail with.
-  replaced: Replaced? = none,
+  // This is set if the page file was replaced while `new` was opening it. The new one can still be
+  // read, so it's `check_in_place` that fails with it.
+  replaced: Replaced?,
+
   pub readonly disk: ProofOnly<DiskModel>,
 
   // The disk was undamaged at first, and each read has given what the model says. This is the
@@ -40,15 +41,41 @@ pub type Storage {
   }
   claim every method except [read_log, pages_size, read_page] { @is_faithful == old @is_faithful }
 
+  // A run keeps to one page file, so the one that was checked is the one that's read and written.
+  claim every method {
+    if old @reader is some(file) { @reader?.handle == file.handle }
+  }
+  claim every method except [open_for_writing, open_writer] {
+    @writer?.handle == (old @writer)?.handle
+  }
+
 fn pages_path(folder: Path) -> Path { "{folder}/pages" }
 
-// Waits until no other run is using the folder.
+// Opens the folder and its files, and waits until no other run is using them.
 pub fn Storage.new(path: Path, disk: ProofOnly<DiskModel>) -> Storage {
+  claim if succeeds and result.reader is none { open_reader returned none }
+  claim if succeeds and result.log is none {
+    io.Folder.open(path: "redo.log") failed io.Error { reason: :missing, .. }
+  }
+
   spec is_undamaged = every log in disk.logs { has_no_garbage(recovered(disk.pages, log)) }
   folder = io.Folder.open_to_edit("{path}/")
-  reader = open_reader(folder, path)
+
+  // This comes before the wait, so that a page file that's moved in meanwhile is noticed.
+  var reader = open_reader(folder, path)
   lock = folder.lock()
-  Storage { path, folder, lock, reader, disk, is_faithful: proof_only(is_undamaged) }
+
+  // The log has to be the one that was beside the page file, even if both have just been moved in.
+  var log: io.File? = none, replaced: Replaced? = none
+  loop {
+    log = log_file.open(folder)
+    latest = open_reader(folder, path)
+    if is_same(latest?.stat(), reader) { break }
+    if reader is not none { replaced = Replaced { cause: io.error(path, :changed) } }
+    reader = latest
+  }
+
+  Storage { path, folder, lock, reader, log, replaced, disk, is_faithful: proof_only(is_undamaged) }
 }
 
 fn open_reader(folder: io.Folder, path: Path) -> io.File? {
@@ -77,11 +104,7 @@ pub fn Storage.check_in_place(self) {
 
 // It fails if there's a log that doesn't go with the page file.
 pub fn Storage.read_log(edit self) -> Record? {
-  claim if succeeds and result is none {
-    io.Folder.open(path: "redo.log") failed io.Error { reason: :missing, .. }
-  }
-
-  claim if succeeds and @reader is none { open_reader returned none }
+  claim if succeeds and result is none { @log is none }
   claim if succeeds and result is some(record) {
     last check_goes_with(checked, file) returned _
       and identical(checked, record)
@@ -90,15 +113,6 @@ pub fn Storage.read_log(edit self) -> Record? {
 
   claim identical(@disk, old @disk)
   claim if succeeds and @is_faithful { @disk.may_hold(recovered(@disk.pages, result)) }
-
-  // The log has to be the one that was beside the page file, even if both have just been moved in.
-  loop {
-    @log = log_file.open(@folder)
-    latest = open_reader(@folder, @path)
-    if is_same(latest?.stat(), @reader) { break }
-    if @reader is not none { @replaced = Replaced { cause: io.error(@path, :changed) } }
-    @reader = latest
-  }
 
   found: Record? = if @log is some(file) { redo.decode(file.read_all()) } else { none }
   if found is some(record) { check_goes_with(record, @reader) }
@@ -174,15 +188,13 @@ pub fn Storage.save_log(edit self, record: Record) {
   @disk = proof_only(@disk.log_saved(record))
 }
 
-// Opens the page file for writing, and cuts it to the size that it had before this change.
-pub fn Storage.cut(edit self, change: Record) {
-  proved require every log in @disk.logs { identical(log, some(change)) }
+// Opens the page file for writing, unless that has been done, and creates it if there was none.
+pub fn Storage.open_for_writing(edit self) {
+  claim identical(@disk, old @disk)
   claim before io.open_to_write(path, _, _) { path == pages_path(old @path) }
-  claim before io.File.resize(_, size) { size == change.old_page_count * page_size }
-  claim if succeeds { io.File.resize returned _ }
 
   // The file that's opened for writing has been found to be the one that was read.
-  claim before io.File.resize(file, _) {
+  claim if @writer is some(file) {
     (old @writer)?.handle == file.handle
       or (last is_same(found, held) returned true
         and (old @reader is none or held?.handle == (old @reader)?.handle)
@@ -191,8 +203,6 @@ pub fn Storage.cut(edit self, change: Record) {
         })
   }
 
-  count = change.old_page_count
-  @disk = proof_only(@disk.cutting(count))
   if @writer is none {
     @open_writer() catch io.Error(cause) {
       if cause.reason is :changed | :exists | :missing { fail Replaced { cause } }
@@ -201,9 +211,6 @@ pub fn Storage.cut(edit self, change: Record) {
   }
 
   @folder.sync()  // The file may be new.
-  file = @writer else panic("it has been opened")
-  file.resize(count * page_size)
-  @disk = proof_only(@disk.cut(count))
 }
 
 fn Storage.open_writer(edit self) {
@@ -218,12 +225,28 @@ fn Storage.open_writer(edit self) {
   @writer = file
 }
 
+// Cuts the page file to the size that it had before this change.
+pub fn Storage.cut(edit self, change: Record) {
+  proved require every log in @disk.logs { identical(log, some(change)) }
+  claim before io.File.resize(file, size) {
+    (old @writer)?.handle == file.handle and size == change.old_page_count * page_size
+  }
+
+  claim if succeeds { io.File.resize returned _ }
+
+  file = @writer else panic("the file is opened before it's cut")
+  count = change.old_page_count
+  @disk = proof_only(@disk.cutting(count))
+  file.resize(count * page_size)
+  @disk = proof_only(@disk.cut(count))
+}
+
 pub fn Storage.write_page(edit self, number: Size, contents: Page) {
   proved require every log in @disk.logs { log is some(record) and record.pages.has(number) }
   claim before io.File.write_at(_, at, data) { at == number * page_size and data == contents }
   claim if succeeds { io.File.write_at returned _ }
 
-  file = @writer else panic("the file is cut before it's written")
+  file = @writer else panic("the file is opened before it's written")
   @disk = proof_only(@disk.written(number, disk_model.garbage()))
   file.write_at(number * page_size, contents)
   @disk = proof_only(@disk.written(number, body_of(contents)))
@@ -236,7 +259,7 @@ pub fn Storage.sync_pages(edit self) {
 
   claim if succeeds { io.File.sync returned _ }
 
-  file = @writer else panic("the file is cut before it's synced")
+  file = @writer else panic("the file is opened before it's synced")
   spec synced = @disk.synced()
   @disk = proof_only(@disk.syncing())
   file.sync() catch io.Error { reason: :missing, .. } {
