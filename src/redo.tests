@@ -14,3 +14,14 @@ test "a log that's changed or cut short is reported" (position: u16, cuts: Bool)
   if cuts { log.truncate(at) } else { log[at] ^= 1 }
   expect decode(log) fails Damaged { .. }
 }
+
+// A log that's waiting has to be read by the next build, whatever that calls the record's fields.
+test "the log's format stays as it is" {
+  record = Record {
+    ..sample(),
+    earlier_seals: [1, 2],
+    other_earlier_seals: Map.of_pairs([(Size(3), List.filled(1, u32(4)))]),
+  }
+
+  expect crc.crc64(0, encode(record)) == 12104157473350338488
+}
