@@ -1,11 +1,11 @@
 // Where everything is in the page file.
 //
-// Page 0 is the header. The rest is in groups, each with one bucket of the index and then four
+// The header page is first. The rest is in groups, each with one bucket of the index and then four
 // pages of the heap. So the two grow in step, at the end of the file, and neither has to be moved.
 //
 // The heap's pages are full, so a group's expiries are at the end of its bucket's page.
 import ./heap { fanout }
-import ./page { body_size }
+import ./page { body_size, header_page }
 
 // The header begins with one of these. Version 2 added expiries, and version 3 changed the total.
 // Every change makes the file version 3, which keeps out older builds, as they'd spoil those.
@@ -13,7 +13,6 @@ pub const magic = "renewal heap v3\n"
 pub const magic_v2 = "renewal heap v2\n"
 pub const magic_v1 = "renewal heap v1\n"
 
-pub const header_page = 0
 const heap_pages_per_group = 4
 pub const pages_per_group = 1 + heap_pages_per_group
 pub const positions_per_group = heap_pages_per_group * fanout
@@ -46,9 +45,13 @@ pub fn expiry_place_of(position: Size) -> Place {
 
 pub fn bucket_page(bucket: Size) -> Size { 1 + bucket * pages_per_group }
 
-pub spec fn is_bucket_page(number: Int) -> Bool { number > 0 and number % pages_per_group == 1 }
+pub spec fn is_bucket_page(number: Int) -> Bool {
+  number > header_page and number % pages_per_group == 1
+}
 
-pub spec fn is_heap_page(number: Int) -> Bool { number > 0 and not is_bucket_page(number) }
+pub spec fn is_heap_page(number: Int) -> Bool {
+  number > header_page and not is_bucket_page(number)
+}
 
 // These are the two parts of a bucket's page.
 pub spec fn bucket_in(body: [u8]) -> [u8] {

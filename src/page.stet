@@ -1,5 +1,5 @@
-// A fixed-size page. It has a body, then four bytes for page 0's total or another page's mark, and
-// then four for its checksum.
+// A fixed-size page. It has a body, then four bytes for the header page's total or another page's
+// mark, and then four for its checksum.
 import crc
 
 pub const page_size = 4096
@@ -7,6 +7,8 @@ pub const body_size = page_size - 8
 const total_at = body_size
 const mark_at = body_size
 const checksum_at = page_size - 4
+
+pub const header_page = 0
 
 pub type Page = List<u8> where it.size == page_size
 
@@ -16,18 +18,20 @@ pub data Damaged { problem: Text }
 pub fn blank() -> Page { List.filled(page_size, u8(0)) }
 
 // Sets the mark and the checksum, once the rest is ready to be written.
-pub fn seal(edit page: Page, number: Size) {
-  if number > 0 { page[mark_at] = 1 }
-  page.store_le32(checksum_at, checksum(page, number))
+pub fn set_checksum(edit page: Page, number: Size) {
+  if number != header_page { page[mark_at] = 1 }
+  page.store_le32(checksum_at, checksum_for(page, number))
 }
 
-// Pages had no mark before version 3, so one that has it is newer than any page 0 from then.
+// Pages had no mark before version 3, so one that has it is newer than any header from then.
 pub fn is_marked(page: Page) -> Bool { page[mark_at] != 0 }
 
-// Returns the checksum that the page was last sealed with, or 0 if it's new.
-pub fn seal_of(page: Page) -> u32 { page.load_le32(checksum_at) }
+// Returns the checksum that was last set, or 0 if the page is new.
+pub fn checksum_in(page: Page) -> u32 { page.load_le32(checksum_at) }
 
-pub fn is_intact(page: Page, number: Size) -> Bool { seal_of(page) == checksum(page, number) }
+pub fn is_intact(page: Page, number: Size) -> Bool {
+  checksum_in(page) == checksum_for(page, number)
+}
 
 pub fn check(page: Page, number: Size) {
   if not is_intact(page, number) { fail Damaged { problem: "page {number} fails its checksum" } }
@@ -38,6 +42,6 @@ pub fn total_in(page: Page) -> u32 { page.load_le32(total_at) }
 pub fn set_total(edit page: Page, total: u32) { page.store_le32(total_at, total) }
 
 // It covers the page's number too, to catch a page that has landed in the wrong place.
-fn checksum(page: Page, number: Size) -> u32 {
+fn checksum_for(page: Page, number: Size) -> u32 {
   crc.crc32c(crc.crc32c(0, u64(number).le_bytes()), page[..checksum_at])
 }

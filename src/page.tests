@@ -1,7 +1,7 @@
-test "a sealed page is intact until a byte changes, or it moves" (at: u16, flip: u8, number: u8) {
+test "a checksum holds until a byte changes, or the page moves" (at: u16, flip: u8, number: u8) {
   var page: Page = blank()
   page[7] = 1
-  seal(edit page, number)
+  set_checksum(edit page, number)
   expect is_intact(page, number)
   expect not is_intact(page, Int(number) + 1)
 

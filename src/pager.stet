@@ -16,7 +16,7 @@ import io
 import ./disk_model { DiskModel, body_of, has_no_garbage, page_at, placeholder, recovered }
 import ./held_file { Replaced }
 import ./log_file
-import ./page { Damaged, Page, body_size, page_size }
+import ./page { Damaged, Page, body_size, header_page, page_size }
 import ./redo
 import ./storage { Storage }
 import ./total { Tally, share_of }
@@ -85,8 +85,8 @@ pub fn open(folder: Path, disk: ProofOnly<DiskModel> = placeholder()) -> Pager {
   pending = unfinished else redo.Record {
     old_page_count: size / page_size,
     pages: Map(),
-    earlier_seals: [],
-    other_earlier_seals: Map(),
+    earlier_header_checksums: [],
+    earlier_other_checksums: Map(),
   }
 
   var page_count = pending.old_page_count
@@ -232,10 +232,10 @@ pub fn Pager.check(edit self) {
 pub fn Pager.upgrade_total(edit self) {
   claim @only_read_since(old self)
 
-  @stage(0)
-  if total.is_plain(@pending.pages[0]) {
+  @stage(header_page)
+  if total.is_plain(@pending.pages[header_page]) {
     tally = @checked_tally()
-    page.set_total(edit @pending.pages[0], tally.total)
+    page.set_total(edit @pending.pages[header_page], tally.total)
   }
 }
 
@@ -243,33 +243,36 @@ fn Pager.checked_tally(edit self) -> Tally {
   claim @only_read_since(old self) and identical(@pending, old @pending)
 
   var tally = Tally {}
-  for number in 1..@page_count {
+  for number in header_page + 1..@page_count {
     @fetch(number)
     tally.add(@fetched(number), number)
   }
 
-  @fetch(0)
-  if not tally.agrees_with(@fetched(0)) { fail Damaged { problem: "a page is out of date" } }
+  @fetch(header_page)
+  if not tally.agrees_with(@fetched(header_page)) {
+    fail Damaged { problem: "a page is out of date" }
+  }
+
   tally
 }
 
-// Gives each changed page its checksum, and page 0 their new total. The total is adjusted, and not
-// counted afresh, so a change that was made on top of an outdated page doesn't hide it.
-fn Pager.seal(edit self) {
+// Gives each changed page its checksum, and the header page their new total. That's adjusted, and
+// not counted afresh, so a change that was made on top of an outdated page doesn't hide it.
+fn Pager.set_checksums(edit self) {
   claim @only_read_since(old self)
 
-  @stage(0)
-  @pending.note_seals()
-  var sum = page.total_in(@pending.pages[0])
+  @stage(header_page)
+  @pending.note_checksums()
+  var sum = page.total_in(@pending.pages[header_page])
   for number, edit changed in @pending.pages {
-    if number == 0 { continue }
+    if number == header_page { continue }
     sum -%= share_of(changed, number)
-    page.seal(edit changed, number)
+    page.set_checksum(edit changed, number)
     sum +%= share_of(changed, number)
   }
 
-  page.set_total(edit @pending.pages[0], sum)
-  page.seal(edit @pending.pages[0], 0)
+  page.set_total(edit @pending.pages[header_page], sum)
+  page.set_checksum(edit @pending.pages[header_page], header_page)
 }
 
 // Saves every change, and ends the turn. Once this returns, no crash can lose them.
@@ -283,7 +286,7 @@ pub fn Pager.commit(take self) {
     }
   }
 
-  @seal()
+  @set_checksums()
 
   write_through(edit @storage, @pending) catch e {
     match e {

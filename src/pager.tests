@@ -76,7 +76,7 @@ test "any write or sync may fail, and then the power during recovery" {
   expect_old_or_new(was_done)
 }
 
-// The disk has room for the log of a new page and page 0, but not for that page as well.
+// The disk has room for the log of a new page and the header, but not for that page as well.
 fn strand_a_commit_in_the_log() {
   start_with_two_pages()
   var pager = open("q")
@@ -150,8 +150,8 @@ test "a log from before logs named their page file is still replayed" {
   record = redo.decode(io.read("q/redo.log"))
   io.save("q/redo.log", redo.encode(redo.Record {
     ..record,
-    earlier_seals: none,
-    other_earlier_seals: none,
+    earlier_header_checksums: none,
+    earlier_other_checksums: none,
   }))
 
   expect marks() == [2, 2, 3]
@@ -209,8 +209,8 @@ test "any pages that are put back are found, however alike their changes" (
   for number in 1..8 { pager.write(number, body_size - 4, bytes_that_flip(flipped)) }
   pager.append()  // So the file as a whole never goes back.
   pager.commit()
-  seal_at = 2 * page_size - 4
-  expect (earlier.load_le32(seal_at) ^ Fs.files["q/pages"].load_le32(seal_at)) == flipped
+  checksum_at = 2 * page_size - 4
+  expect (earlier.load_le32(checksum_at) ^ Fs.files["q/pages"].load_le32(checksum_at)) == flipped
 
   for number in 0..8 {
     at = number * page_size

@@ -6,7 +6,7 @@ import ./disk_model { DiskModel, page_at, placeholder, recovered }
 import ./heap { Move, after_moves, is_ordered }
 import ./index { Index }
 import ./layout { magic, magic_v1, magic_v2 }
-import ./page { Damaged }
+import ./page { Damaged, header_page }
 import ./pager { Pager }
 import ./schedule { Update, is_in_time, is_outcome }
 import ./slots
@@ -39,7 +39,7 @@ pub spec fn Queue.is_sound(self) -> Bool {
 }
 
 spec fn header_in(pages: [[u8]]) -> Header? {
-  body = page_at(pages, layout.header_page)
+  body = page_at(pages, header_page)
   if body.size == page.body_size { decode_header(body) } else { none }
 }
 
@@ -211,7 +211,7 @@ fn open(folder: Path, disk: ProofOnly<DiskModel> = placeholder()) -> Queue {
   }
 
   if pages.page_count == 0 { fail Refusal.no_queue }
-  header = pages.read(layout.header_page, contents => decode_header(contents))
+  header = pages.read(header_page, contents => decode_header(contents))
     else fail Damaged { problem: "the header isn't one that this program wrote" }
   if pages.page_count != layout.page_count(header.index.bucket_count) {
     fail Damaged { problem: "the page file isn't the size that its header gives" }
@@ -258,12 +258,12 @@ fn save(take queue: Queue) {
 
   queue.pager.upgrade_total()
   spec earlier = queue.pager.pages
-  queue.pager.write(layout.header_page, 0, encode_header(queue.header))
+  queue.pager.write(header_page, 0, encode_header(queue.header))
   proof {
     slots.still_hold(queue.pager.pages, earlier, queue.certificates)
     index.still_leads(queue.header.index, queue.pager.pages, earlier)
     if queue.is_faithful() and (old queue).is_sound() {
-      prove queue.pager.pages[0] == encode_header(queue.header)
+      prove queue.pager.pages[header_page] == encode_header(queue.header)
       prove certificates_in(queue.pager.pages) == queue.certificates
       prove is_queue(queue.pager.pages)
     }

@@ -358,7 +358,7 @@ test "a log isn't replayed on a page file that's halfway through another change"
   io.save("q/pages", original)
   kill_retry("c2500", 0)
   var record = redo.decode(io.read("q/redo.log"))
-  if each(false, true) { record.other_earlier_seals = none }  // as before version 3
+  if each(false, true) { record.earlier_other_checksums = none }  // as before version 3
   log = redo.encode(record)
 
   io.save("q/redo.log", log)
@@ -379,7 +379,7 @@ fn rewrite_as(format: OldFormat) {
   file[..16].copy_from(format.magic)
   for number in reverse 0..file.size / 4096 {
     edit contents = file[number * 4096..][..4096]
-    contents.store_le32(4088, if number == 0 and format.has_total { sum } else { 0 })
+    contents.store_le32(4088, if number == page.header_page and format.has_total { sum } else { 0 })
     checksum = crc.crc32c(crc.crc32c(0, u64(number).le_bytes()), contents[..4092])
     contents.store_le32(4092, checksum)
     sum +%= checksum
@@ -424,7 +424,7 @@ test "an older queue's next change doesn't hide an outdated page" {
   expect view("q", queue => queue.check()) fails Damaged { problem: "a page is out of date" }
 }
 
-test "a page 0 that's put back from an older format is found too" {
+test "a header page that's put back from an older format is found too" {
   create("q")
   add_many(100)
   rewrite_as(each(OldFormat.all))
@@ -448,11 +448,11 @@ test "the page file's format stays as it is" {
   )
 
   expect Fs.files["q/pages"].starts_with("renewal heap v3\n")
-  expect page.total_in(copy page_of(Fs.files["q/pages"], 0)) == 2212280938
+  expect page.total_in(copy page_of(Fs.files["q/pages"], page.header_page)) == 2212280938
 
   // Without expiries, only the magic, the total and the marks tell it from version 1.
   rewrite_as(:version_1)
-  expect page.total_in(copy page_of(Fs.files["q/pages"], 0)) == 2558925219
+  expect page.total_in(copy page_of(Fs.files["q/pages"], page.header_page)) == 2558925219
   rewrite_as(:first)
   expect crc.crc64(0, Fs.files["q/pages"]) == 14156968792181482986
 }

@@ -1,7 +1,7 @@
 // The redo log's format: one record, and then its checksum.
 import bytes { Bytes }
 import crc
-import ./page { Damaged, Page }
+import ./page { Damaged, Page, header_page }
 
 // All that a change does to the page file. It has whole pages, so replaying it mends a torn page,
 // and replaying it twice is the same as once.
@@ -9,36 +9,45 @@ pub data Record {
   old_page_count: Size,    // how many pages the file had before the change
   pages: Map<Size, Page>,  // each page that was changed or added, by its number
 
-  // The checksums that page 0 had before each change in this record, and the same for its other
-  // pages. Logs from before version 3 don't have the second, and the oldest have neither.
-  earlier_seals: List<u32>? = none,
-  other_earlier_seals: Map<Size, List<u32>>? = none,
+  // The checksums that the header page had before each change in this record, and the same for its
+  // other pages. Logs from before version 3 don't have the second, and the oldest have neither.
+  earlier_header_checksums: List<u32>? = none,
+  earlier_other_checksums: Map<Size, List<u32>>? = none,
 }
 
-Record is Bytes { is_saved = true }
+Record is Bytes {
+  is_saved = true
+  earlier_header_checksums as "earlier_seals"
+  earlier_other_checksums as "other_earlier_seals"
+}
 
-// Notes what each page replaces. This has to come before they're sealed again.
-pub fn Record.note_seals(edit self) {
+// Notes what each page replaces. This has to come before their checksums are set again.
+pub fn Record.note_checksums(edit self) {
   claim @old_page_count == old @old_page_count and identical(@pages, old @pages)
 
   for number, contents in @pages {
-    seal = page.seal_of(contents)
-    if number == 0 {
-      if edit @earlier_seals is some(seals) { seals.push(seal) }
-    } else if edit @other_earlier_seals is some(seals) {
-      seals.get_or_insert(number, []).push(seal)
+    checksum = page.checksum_in(contents)
+    if number == header_page {
+      if edit @earlier_header_checksums is some(checksums) { checksums.push(checksum) }
+    } else if edit @earlier_other_checksums is some(checksums) {
+      checksums.get_or_insert(number, []).push(checksum)
     }
   }
 }
 
-pub fn Record.has_one_change(self) -> Bool { @earlier_seals?.size == 1 }
+pub fn Record.has_one_change(self) -> Bool { @earlier_header_checksums?.size == 1 }
 
 // Returns whether a crash could have left this, in place of one of the record's pages.
 pub fn Record.may_leave(self, found: Page, number: Size) -> Bool {
-  seals = if number == 0 { @earlier_seals } else { @other_earlier_seals?.get(number) }
-  earlier = seals else return true
+  checksums = if number == header_page {
+    @earlier_header_checksums
+  } else {
+    @earlier_other_checksums?.get(number)
+  }
+
+  earlier = checksums else return true
   is_torn = not page.is_intact(found, number)
-  is_torn or earlier.has(page.seal_of(found)) or @pages.get(number) == found
+  is_torn or earlier.has(page.checksum_in(found)) or @pages.get(number) == found
 }
 
 // The number of pages that the file has after the change.

@@ -19,8 +19,8 @@ test "a log that's changed or cut short is reported" (position: u16, cuts: Bool)
 test "the log's format stays as it is" {
   record = Record {
     ..sample(),
-    earlier_seals: [1, 2],
-    other_earlier_seals: Map.of_pairs([(Size(3), List.filled(1, u32(4)))]),
+    earlier_header_checksums: [1, 2],
+    earlier_other_checksums: Map.of_pairs([(Size(3), List.filled(1, u32(4)))]),
   }
 
   expect crc.crc64(0, encode(record)) == 12104157473350338488

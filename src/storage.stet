@@ -9,7 +9,7 @@ import io
 import ./disk_model { DiskModel, body_of, has_no_garbage, page_at, recovered }
 import ./held_file { Replaced, is_same }
 import ./log_file
-import ./page { Damaged, Page, page_size }
+import ./page { Damaged, Page, header_page, page_size }
 import ./redo { Record }
 import ./total { Tally }
 
@@ -120,8 +120,8 @@ pub fn Storage.read_log(edit self) -> Record? {
   found
 }
 
-// Replaying a record on any file but its own would cut that short, and mix their pages. Page 0
-// can't show that by itself, since the file may be halfway through another change.
+// Replaying a record on any file but its own would cut that short, and mix their pages. The header
+// page can't show that by itself, since the file may be halfway through another change.
 fn check_goes_with(record: Record, file: read io.File?) {
   size = file?.size() else 0
   if size / page_size < record.old_page_count {
@@ -142,10 +142,10 @@ fn check_goes_with(record: Record, file: read io.File?) {
   }
 
   for number, contents in record.pages {
-    if number > 0 { replayed.add(contents, number) }
+    if number != header_page { replayed.add(contents, number) }
   }
 
-  if not (record.pages.get(0) is some(first) and replayed.agrees_with(first)) {
+  if not (record.pages.get(header_page) is some(header) and replayed.agrees_with(header)) {
     fail Damaged { problem: "{stray}, or a page is out of date" }
   }
 }
