@@ -7,12 +7,6 @@
 import ./heap { fanout }
 import ./page { body_size, header_page }
 
-// The header begins with one of these. Version 2 added expiries, and version 3 changed the total.
-// Every change makes the file version 3, which keeps out older builds, as they'd spoil those.
-pub const magic = "renewal heap v3\n"
-pub const magic_v2 = "renewal heap v2\n"
-pub const magic_v1 = "renewal heap v1\n"
-
 const heap_pages_per_group = 4
 pub const pages_per_group = 1 + heap_pages_per_group
 pub const positions_per_group = heap_pages_per_group * fanout

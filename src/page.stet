@@ -1,5 +1,5 @@
 // A fixed-size page. It has a body, then four bytes for the header page's total or another page's
-// mark, and then four for its checksum.
+// mark (see version.stet), and then four for its checksum.
 import crc
 
 pub const page_size = 4096
@@ -23,7 +23,6 @@ pub fn set_checksum(edit page: Page, number: Size) {
   page.store_le32(checksum_at, checksum_for(page, number))
 }
 
-// Pages had no mark before version 3, so one that has it is newer than any header from then.
 pub fn is_marked(page: Page) -> Bool { page[mark_at] != 0 }
 
 // Returns the checksum that was last set, or 0 if the page is new.

@@ -20,6 +20,7 @@ import ./page { Damaged, Page, body_size, header_page, page_size }
 import ./redo
 import ./storage { Storage }
 import ./total { Tally, share_of }
+import ./version
 
 const max_cached_pages = 1024
 
@@ -161,6 +162,17 @@ pub fn Pager.write(edit self, number: Size, at: Size, data: [u8]) {
   @pages = proof_only(recovered(@storage.disk.pages, @pending))
 }
 
+// Replaces the header page's body with one of the latest version, and brings the total into line.
+pub fn Pager.write_header(edit self, body: [u8]) {
+  require body.size == body_size
+  claim @follows(old self)
+  claim if succeeds { header_page < @page_count }
+  claim if succeeds and @is_faithful() { @pages == (old @pages).with_item_at(header_page, body) }
+
+  @upgrade_total()  // This goes by the header that's being replaced.
+  @write(header_page, 0, body)
+}
+
 spec fn overwritten(body: [u8], at: Size, data: [u8]) -> [u8] {
   require at + data.size <= body.size
 
@@ -227,13 +239,13 @@ pub fn Pager.check(edit self) {
   _ = @checked_tally()
 }
 
-// Gives a file from before version 3 the total that its new header will call for, so this has to
-// come before that's written. It checks every page, or the new total would hide an outdated one.
-pub fn Pager.upgrade_total(edit self) {
+// Gives a file of an older version the latest kind of total. It checks every page, or the new total
+// would hide an outdated one.
+fn Pager.upgrade_total(edit self) {
   claim @only_read_since(old self)
 
   @stage(header_page)
-  if total.is_plain(@pending.pages[header_page]) {
+  if version.has_old_total(@pending.pages[header_page]) {
     tally = @checked_tally()
     page.set_total(edit @pending.pages[header_page], tally.total)
   }

@@ -5,12 +5,13 @@ import ./certificate { Certificate, Entry, Name, has_no_repeats, times_queued }
 import ./disk_model { DiskModel, page_at, placeholder, recovered }
 import ./heap { Move, after_moves, is_ordered }
 import ./index { Index }
-import ./layout { magic, magic_v1, magic_v2 }
+import ./layout
 import ./page { Damaged, header_page }
 import ./pager { Pager }
 import ./schedule { Update, is_in_time, is_outcome }
 import ./slots
 import ./storage { Storage }
+import ./version
 
 data Header { size: Size, index: Index }
 
@@ -222,9 +223,7 @@ fn open(folder: Path, disk: ProofOnly<DiskModel> = placeholder()) -> Queue {
 }
 
 fn decode_header(contents: [u8]) -> Header? {
-  encoded = try (contents.strip_prefix(magic)
-    else contents.strip_prefix(magic_v2)
-    else contents.strip_prefix(magic_v1))
+  encoded = try version.after_magic(contents)
   var at = 0
   bytes.try_decode_at<Header>(encoded, edit at)
 }
@@ -232,7 +231,7 @@ fn decode_header(contents: [u8]) -> Header? {
 fn encode_header(header: Header) -> List<u8> {
   claim result.size >= page.body_size and decode_header(result) == header
 
-  var body = concat([magic, bytes.encode(header)])
+  var body = concat([version.latest_magic, bytes.encode(header)])
   body.grow_to(page.body_size, 0)
   body
 }
@@ -256,9 +255,8 @@ fn save(take queue: Queue) {
     }
   }
 
-  queue.pager.upgrade_total()
   spec earlier = queue.pager.pages
-  queue.pager.write(header_page, 0, encode_header(queue.header))
+  queue.pager.write_header(encode_header(queue.header))
   proof {
     slots.still_hold(queue.pager.pages, earlier, queue.certificates)
     index.still_leads(queue.header.index, queue.pager.pages, earlier)

@@ -435,7 +435,7 @@ test "a header page that's put back from an older format is found too" {
 }
 
 // The slots, the buckets and the hash are laid out by hand, so nothing else would notice a change
-// that made existing queues unreadable. Such a change needs a new `magic`.
+// that made existing queues unreadable. Such a change needs a new version.
 test "the page file's format stays as it is" {
   Random.bytes.answer_next(List.filled(16, u8(7)))
   create("q")

@@ -10,7 +10,7 @@ pub data Record {
   pages: Map<Size, Page>,  // each page that was changed or added, by its number
 
   // The checksums that the header page had before each change in this record, and the same for its
-  // other pages. Logs from before version 3 don't have the second, and the oldest have neither.
+  // other pages. An older log may not have them (see version.stet).
   earlier_header_checksums: List<u32>? = none,
   earlier_other_checksums: Map<Size, List<u32>>? = none,
 }
