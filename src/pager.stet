@@ -19,7 +19,7 @@ import ./log_file
 import ./page { Damaged, Page, body_size, header_page, page_size }
 import ./redo
 import ./storage { Storage }
-import ./total { Tally, share_of }
+import ./total { Tally }
 import ./version
 
 const max_cached_pages = 1024
@@ -83,13 +83,7 @@ pub fn open(folder: Path, disk: ProofOnly<DiskModel> = placeholder()) -> Pager {
     fail Damaged { problem: "the page file has been cut short" }
   }
 
-  pending = unfinished else redo.Record {
-    old_page_count: size / page_size,
-    pages: Map(),
-    earlier_header_checksums: [],
-    earlier_other_checksums: Map(),
-  }
-
+  pending = unfinished else redo.Record(size / page_size)
   var page_count = pending.old_page_count
   for number, _ in pending.pages { page_count = max(page_count, number + 1) }
   prove if storage.is_faithful { pages == recovered(storage.disk.pages, pending) }
@@ -268,23 +262,13 @@ fn Pager.checked_tally(edit self) -> Tally {
   tally
 }
 
-// Gives each changed page its checksum, and the header page their new total. That's adjusted, and
-// not counted afresh, so a change that was made on top of an outdated page doesn't hide it.
+// Makes the changed pages ready to be written.
 fn Pager.set_checksums(edit self) {
   claim @only_read_since(old self)
 
   @stage(header_page)
   @pending.note_checksums()
-  var sum = page.total_in(@pending.pages[header_page])
-  for number, edit changed in @pending.pages {
-    if number == header_page { continue }
-    sum -%= share_of(changed, number)
-    page.set_checksum(edit changed, number)
-    sum +%= share_of(changed, number)
-  }
-
-  page.set_total(edit @pending.pages[header_page], sum)
-  page.set_checksum(edit @pending.pages[header_page], header_page)
+  total.set_checksums(edit @pending.pages)
 }
 
 // Saves every change, and ends the turn. Once this returns, no crash can lose them.

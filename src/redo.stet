@@ -9,8 +9,8 @@ pub data Record {
   old_page_count: Size,    // how many pages the file had before the change
   pages: Map<Size, Page>,  // each page that was changed or added, by its number
 
-  // The checksums that the header page had before each change in this record, and the same for its
-  // other pages. An older log may not have them (see version.stet).
+  // The checksums that each page had before each change in this record. They're in two fields only
+  // because logs gained them at two times (see version.stet), so go by `earlier_checksums`.
   earlier_header_checksums: List<u32>? = none,
   earlier_other_checksums: Map<Size, List<u32>>? = none,
 }
@@ -21,31 +21,48 @@ Record is Bytes {
   earlier_other_checksums as "other_earlier_seals"
 }
 
-// Notes what each page replaces. This has to come before their checksums are set again.
-pub fn Record.note_checksums(edit self) {
-  claim @old_page_count == old @old_page_count and identical(@pages, old @pages)
-
-  for number, contents in @pages {
-    checksum = page.checksum_in(contents)
-    if number == header_page {
-      if edit @earlier_header_checksums is some(checksums) { checksums.push(checksum) }
-    } else if edit @earlier_other_checksums is some(checksums) {
-      checksums.get_or_insert(number, []).push(checksum)
-    }
+// Returns a record with no change in it yet.
+pub fn Record.new(old_page_count: Size) -> Record {
+  Record {
+    old_page_count,
+    pages: Map(),
+    earlier_header_checksums: [],
+    earlier_other_checksums: Map(),
   }
 }
 
-pub fn Record.has_one_change(self) -> Bool { @earlier_header_checksums?.size == 1 }
-
-// Returns whether a crash could have left this, in place of one of the record's pages.
-pub fn Record.may_leave(self, found: Page, number: Size) -> Bool {
-  checksums = if number == header_page {
+// Returns none if the log is too old to have them for this page.
+fn Record.earlier_checksums(self, number: Size) -> read List<u32>? {
+  if number == header_page {
     @earlier_header_checksums
   } else {
     @earlier_other_checksums?.get(number)
   }
+}
 
-  earlier = checksums else return true
+fn Record.add_earlier_checksum(edit self, number: Size, checksum: u32) {
+  if number == header_page {
+    if edit @earlier_header_checksums is some(checksums) { checksums.push(checksum) }
+  } else if edit @earlier_other_checksums is some(by_page) {
+    by_page.get_or_insert(number, []).push(checksum)
+  }
+}
+
+// Notes what each page replaces. This has to come before their checksums are set again.
+pub fn Record.note_checksums(edit self) {
+  claim @old_page_count == old @old_page_count and identical(@pages, old @pages)
+
+  for number in @pages.keys() {
+    @add_earlier_checksum(number, page.checksum_in(@pages[number]))
+  }
+}
+
+// Every change writes the header page.
+pub fn Record.has_one_change(self) -> Bool { @earlier_checksums(header_page)?.size == 1 }
+
+// Returns whether a crash could have left this, in place of one of the record's pages.
+pub fn Record.may_leave(self, found: Page, number: Size) -> Bool {
+  earlier = @earlier_checksums(number) else return true
   is_torn = not page.is_intact(found, number)
   is_torn or earlier.has(page.checksum_in(found)) or @pages.get(number) == found
 }
