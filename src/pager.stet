@@ -21,6 +21,7 @@ import ./redo
 import ./storage { Storage }
 import ./total { Tally }
 import ./version
+import ./waiting_log { has_been_checked }
 
 const max_cached_pages = 1024
 
@@ -108,7 +109,7 @@ fn recover(edit storage: Storage) -> redo.Record? {
   claim before write_through(_, record) { has_been_checked(record) }
   claim if succeeds and result is some(record) { has_been_checked(record) }
 
-  found = storage.read_log() catch Damaged(damage) {
+  found = waiting_log.read(edit storage) catch Damaged(damage) {
     // A page file that has just been moved in beside the old queue's log looks like damage. Then
     // it's the move that's reported.
     confirm_in_place(storage)
@@ -130,10 +131,6 @@ fn recover(edit storage: Storage) -> redo.Record? {
   }
 
   none
-}
-
-spec fn has_been_checked(record: redo.Record) -> Bool {
-  last storage.check_goes_with(checked, _) returned _ and identical(checked, record)
 }
 
 // Looks at a page's body, with this turn's changes.

@@ -9,9 +9,8 @@ import io
 import ./disk_model { DiskModel, body_of, has_no_garbage, page_at, recovered }
 import ./held_file { Replaced, is_same }
 import ./log_file
-import ./page { Damaged, Page, header_page, page_size }
+import ./page { Page, page_size }
 import ./redo { Record }
-import ./total { Tally }
 
 const pages_name = "pages"
 
@@ -102,52 +101,15 @@ pub fn Storage.check_in_place(self) {
   if not is_in_place { fail Replaced { cause: io.error(@path, :changed) } }
 }
 
-// It fails if there's a log that doesn't go with the page file.
+// The log may be another page file's, which is for waiting_log.stet to find out.
 pub fn Storage.read_log(edit self) -> Record? {
   claim if succeeds and result is none { @log is none }
-  claim if succeeds and result is some(record) {
-    last check_goes_with(checked, file) returned _
-      and identical(checked, record)
-      and file?.handle == @reader?.handle
-  }
-
   claim identical(@disk, old @disk)
   claim if succeeds and @is_faithful { @disk.may_hold(recovered(@disk.pages, result)) }
 
   found: Record? = if @log is some(file) { redo.decode(file.read_all()) } else { none }
-  if found is some(record) { check_goes_with(record, @reader) }
   @is_faithful = proof_only(@is_faithful and any log in @disk.logs { identical(log, found) })
   found
-}
-
-// Replaying a record on any file but its own would cut that short, and mix their pages. The header
-// page can't show that by itself, since the file may be halfway through another change.
-fn check_goes_with(record: Record, file: read io.File?) {
-  size = file?.size() else 0
-  if size / page_size < record.old_page_count {
-    fail Damaged { problem: "the page file has been cut short" }
-  }
-
-  stray = "the redo log is for another page file"
-  var replayed = Tally {}
-  for number in 0..size.ceil_div(page_size) {
-    found: Page = file?.read_exact(number * page_size, page_size) else page.blank()  // It's torn.
-    if record.pages.has(number) {
-      if not record.may_leave(found, number) { fail Damaged { problem: stray } }
-    } else {
-      if number >= record.old_page_count { fail Damaged { problem: stray } }
-      page.check(found, number)
-      replayed.add(found, number)
-    }
-  }
-
-  for number, contents in record.pages {
-    if number != header_page { replayed.add(contents, number) }
-  }
-
-  if not (record.pages.get(header_page) is some(header) and replayed.agrees_with(header)) {
-    fail Damaged { problem: "{stray}, or a page is out of date" }
-  }
 }
 
 // Returns the page file's size in bytes, or none if there's no such file.
