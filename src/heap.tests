@@ -8,7 +8,7 @@ InMemory is Source {
   spec fn only_read_since(self, earlier: InMemory) -> Bool { self == earlier }
 }
 
-fn make(edit heap: InMemory, moves: [Move]) {
+fn make_moves(edit heap: InMemory, moves: [Move]) {
   for move in moves { heap.slots[move.position] = move.certificate }
 }
 
@@ -28,7 +28,7 @@ test "a heap of four levels gives its certificates back in order" {
     if number < 300 or number % 3 == 0 {
       moves = insert(heap.slots.size, fresh, edit heap)
       heap.slots.push(fresh)
-      make(edit heap, moves)
+      make_moves(edit heap, moves)
       model.push(fresh)
       continue
     }
@@ -37,12 +37,12 @@ test "a heap of four levels gives its certificates back in order" {
     model.retain(kept => kept != heap.slots[position])
     if number % 3 == 1 {
       moves = update(heap.slots.size, position, fresh, edit heap)
-      make(edit heap, moves)
+      make_moves(edit heap, moves)
       model.push(fresh)
     } else {
       moves = remove(heap.slots.size, position, edit heap)
       _ = heap.slots.pop()
-      make(edit heap, moves)
+      make_moves(edit heap, moves)
     }
   }
 
@@ -50,7 +50,7 @@ test "a heap of four levels gives its certificates back in order" {
     expect top(heap.slots.size, edit heap) == expected
     moves = remove(heap.slots.size, 0, edit heap)
     _ = heap.slots.pop()
-    make(edit heap, moves)
+    make_moves(edit heap, moves)
   }
 
   expect top(heap.slots.size, edit heap) is none

@@ -141,7 +141,7 @@ pub fn change<T: Owned, E>(
   outcome
 }
 
-// Records an update, as a change of its own. The claims are the spec's promise about a crash.
+// Applies an update, as a change of its own. The claims are the spec's promise about a crash.
 //
 // Saving a log is the only step that changes what a crash can leave (see Storage). So it's enough
 // to say what each log would leave, and that covers any number of crashes during recovery too.
@@ -170,14 +170,14 @@ pub fn reschedule(
 
   // Its answer is the certificate that was queued.
   claim if succeeds {
-    last Queue.record(_, _, _, _) returned recorded and result == recorded
+    last Queue.apply(_, _, _, _) returned updated and result == updated
   }
 
   // This is `change` written out, so that the proof can follow it.
   var queue = open(folder, disk)
-  recorded = queue.record(name, update, now)
+  updated = queue.apply(name, update, now)
   save(queue)
-  recorded
+  updated
 }
 
 // This is a queue that the disk may have held, after one more update to this name.
@@ -192,7 +192,7 @@ spec fn is_rescheduled(
 
   any log in disk.logs {
     before = certificates_in(recovered(disk.pages, log))
-    schedule.is_recorded(before, certificates, name, update, now)
+    schedule.is_applied(before, certificates, name, update, now)
   }
 }
 
@@ -362,7 +362,7 @@ pub fn Queue.add(
   schedule.check_deadline(added, now)
   moves = heap.insert(@header.size, added, edit self)
   @push(added)
-  @make(moves)
+  @make_moves(moves)
   proof certificate.adding_repeats_nothing(old @certificates, @certificates, added)
   added
 }
@@ -410,13 +410,13 @@ pub fn Queue.remove(edit self, name: Name) -> Certificate {
   (position, removed) = @locate(name)
   moves = heap.remove(@header.size, position, edit self)
   @pop()
-  @make(moves)
+  @make_moves(moves)
   proof certificate.removing_repeats_nothing(old @certificates, @certificates, position)
   removed
 }
 
-// Records an update, and moves the certificate to its new deadline.
-pub fn Queue.record(edit self, name: Name, update: Update, now: Moment) -> Certificate {
+// Applies an update, and moves the certificate to its new deadline.
+pub fn Queue.apply(edit self, name: Name, update: Update, now: Moment) -> Certificate {
   claim if @is_faithful() { (old self).is_faithful() }
   claim if succeeds { result.name == name }
 
@@ -439,7 +439,7 @@ pub fn Queue.record(edit self, name: Name, update: Update, now: Moment) -> Certi
   }
 
   claim if succeeds and @is_faithful() and (old self).is_sound() {
-    schedule.is_recorded(old @certificates, @certificates, name, update, now)
+    schedule.is_applied(old @certificates, @certificates, name, update, now)
   }
 
   claim if fails :not_queued(_) and @is_faithful() and (old self).is_sound() {
@@ -447,19 +447,12 @@ pub fn Queue.record(edit self, name: Name, update: Update, now: Moment) -> Certi
   }
 
   (position, current) = @locate(name)
-  recorded = schedule.record(current, update, now)
-  moves = heap.update(@header.size, position, recorded, edit self)
-  @make(moves)
-  proof certificate.replacing_repeats_nothing(old @certificates, @certificates, position, recorded)
-  proof schedule.replacing_records(
-    old @certificates,
-    @certificates,
-    position,
-    recorded,
-    update,
-    now,
-  )
-  recorded
+  updated = schedule.apply(current, update, now)
+  moves = heap.update(@header.size, position, updated, edit self)
+  @make_moves(moves)
+  proof certificate.replacing_repeats_nothing(old @certificates, @certificates, position, updated)
+  proof schedule.replacing_applies(old @certificates, @certificates, position, updated, update, now)
+  updated
 }
 
 // Reads every page, and fails unless the heap is in order and the index agrees with it.
@@ -521,8 +514,8 @@ fn Queue.find(edit self, name: Name) -> (Size, Certificate)? {
   none
 }
 
-// Only `push`, `pop` and `make` write to the heap. Each leaves the index with exactly one link for
-// each position, under the name that's there.
+// Only `push`, `pop` and `make_moves` write to the heap. Each leaves the index with exactly one
+// link for each position, under the name that's there.
 fn Queue.push(edit self, added: Certificate) {
   require @header.size < slots.max_positions
   claim if @is_faithful() { (old self).is_faithful() }
@@ -575,7 +568,7 @@ fn Queue.pop(edit self) {
   @certificates = proof_only(@certificates.first_items(@header.size))
 }
 
-fn Queue.make(edit self, moves: [Move]) {
+fn Queue.make_moves(edit self, moves: [Move]) {
   claim if @is_faithful() { (old self).is_faithful() }
   claim if succeeds { @certificates == after_moves(old @certificates, moves) }
   claim if succeeds and @is_faithful() and (old self).is_stored() { @is_stored() }

@@ -82,10 +82,10 @@ fn Queue.answer(edit self, action: Action, name: Name, second: Int, expiry: Int?
   match action {
     :add => @add(name, deadline, expiry.map(end => Moment.from_seconds(end)), now)
     :remove => @remove(name)
-    :retry => @record(name, :retry_at(deadline), now)
-    :retry_later => @record(name, :retry, now)
-    :renewed => @record(name, :renewed(Moment.from_seconds(renewed_until(second))), now)
-    :set_expiry => @record(name, :set_expiry(Moment.from_seconds(second)), now)
+    :retry => @apply(name, :retry_at(deadline), now)
+    :retry_later => @apply(name, :retry, now)
+    :renewed => @apply(name, :renewed(Moment.from_seconds(renewed_until(second))), now)
+    :set_expiry => @apply(name, :set_expiry(Moment.from_seconds(second)), now)
   }
 }
 
@@ -250,7 +250,7 @@ test "a change to one of 3,000 certificates reads only a few of the 256 pages" {
   add_many(3000)
   expect Fs.files["q/pages"].size == 256 * page.page_size
   reads = Disk.read_at.calls.size
-  _ = change("q", queue => queue.record("c0", :retry_at(Moment.from_seconds(5000)), now))
+  _ = change("q", queue => queue.apply("c0", :retry_at(Moment.from_seconds(5000)), now))
   expect 0 < Disk.read_at.calls.size - reads <= 9  // the header, and two for each level
 }
 
@@ -324,7 +324,7 @@ test "any page that's put back as it was is found, even after another change" {
   create("q")
   add_many(100)
   earlier = copy Fs.files["q/pages"]
-  _ = change("q", queue => queue.record("c0", :retry_at(Moment.from_seconds(500)), now))
+  _ = change("q", queue => queue.apply("c0", :retry_at(Moment.from_seconds(500)), now))
   changed = List
     .filled_by(earlier.size / page.page_size, number => number)
     .filter(number => page_of(earlier, number) != page_of(Fs.files["q/pages"], number))
@@ -395,7 +395,7 @@ test "an older queue can be read, and only its next change reads the whole file"
   earlier = copy Fs.files["q/pages"]
   expect view("q", queue => queue.list()).size == 3000
 
-  _ = change("q", queue => queue.record("c0", :retry_at(Moment.from_seconds(-1)), now))
+  _ = change("q", queue => queue.apply("c0", :retry_at(Moment.from_seconds(-1)), now))
   reads = Disk.read_at.calls.size
   _ = reschedule("q", "c0", :retry, now)
   expect Disk.read_at.calls.size - reads <= 10
@@ -443,7 +443,7 @@ test "the page file's format stays as it is" {
     "q",
     queue => for number in 0..200 {
       _ = queue.add("c{number}", Moment.from_seconds(number), none, now)
-      _ = queue.record("c{number}", :retry_at(Moment.from_seconds(-number)), now)
+      _ = queue.apply("c{number}", :retry_at(Moment.from_seconds(-number)), now)
     },
   )
 

@@ -33,7 +33,7 @@ pub fn check_deadline(certificate: Certificate, now: Moment) {
 }
 
 // Returns the certificate as it is after the update.
-pub fn record(was: Certificate, update: Update, now: Moment) -> Certificate {
+pub fn apply(was: Certificate, update: Update, now: Moment) -> Certificate {
   claim if succeeds { is_outcome(was, result, update, now) }
   claim fails == match update {
     :retry_at(deadline) => not is_in_time(Certificate { ..was, deadline }, now)
@@ -154,7 +154,7 @@ pub spec fn is_outcome(
 
 // The name is queued exactly once, as the update leaves it. No other certificate has come, gone or
 // changed.
-pub spec fn is_recorded(
+pub spec fn is_applied(
   before: [Certificate],
   after: [Certificate],
   name: Name,
@@ -175,7 +175,7 @@ pub spec fn is_recorded(
     }
 }
 
-pub proof fn replacing_records(
+pub proof fn replacing_applies(
   before: [Certificate],
   after: [Certificate],
   position: Size,
@@ -187,6 +187,6 @@ pub proof fn replacing_records(
       and position < before.size
       and is_outcome(before[position], changed, update, now)
       and is_permutation(after, before.with_item_at(position, changed)) {
-    is_recorded(before, after, changed.name, update, now)
+    is_applied(before, after, changed.name, update, now)
   }
 }

@@ -2,7 +2,7 @@ const now = Moment.from_seconds(1_800_000_000)
 
 fn wait_after(retries: Size, time_left: Duration?) -> Duration {
   was = Certificate { name: "a", deadline: now, retries, expiry: time_left.map(left => now + left) }
-  record(was, :retry, now).deadline - now
+  apply(was, :retry, now).deadline - now
 }
 
 test "the wait stays at a day, however high the count" {
@@ -24,7 +24,7 @@ test "the wait is never under 15 minutes, unless that would pass the expiry" {
 }
 
 fn wait_after_renewal(from: Moment, lifetime: Duration) -> Duration {
-  record(Certificate { name: "a", deadline: now }, :renewed(from + lifetime), from).deadline - from
+  apply(Certificate { name: "a", deadline: now }, :renewed(from + lifetime), from).deadline - from
 }
 
 test "a renewal waits two thirds of the lifetime, rounded down, even before 1970" {
