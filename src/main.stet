@@ -21,7 +21,7 @@ claim never uses files except [
 
 // Nor is there a way round the functions that are proved to leave a sound queue.
 claim never uses pager.write_through except [pager.open, queue.save]
-claim never uses queue.save except [queue.create, queue.change, queue.reschedule]
+claim never uses queue.save except [queue.create, queue.change]
 
 // Keeps certificate renewal deadlines in the folder QUEUE, and prints each certificate as
 // NAME DEADLINE RETRIES, and then EXPIRY if it has one. A time or an expiry is 2027-03-01,

@@ -173,11 +173,7 @@ pub fn reschedule(
     last Queue.apply(_, _, _, _) returned updated and result == updated
   }
 
-  // This is `change` written out, so that the proof can follow it.
-  var queue = open(folder, disk)
-  updated = queue.apply(name, update, now)
-  save(queue)
-  updated
+  change(folder, queue => queue.apply(name, update, now), disk)
 }
 
 // This is a queue that the disk may have held, after one more update to this name.
