@@ -1,8 +1,8 @@
 // The storage engine: a queue of certificates in a folder. It keeps the heap and the index in step.
-import bytes { Bytes }
 import io
 import ./certificate { Certificate, Entry, Name, has_no_repeats, times_queued }
 import ./disk_model { DiskModel, page_at, placeholder, recovered }
+import ./header { Header }
 import ./heap { Move, after_moves, is_ordered }
 import ./index { Index }
 import ./layout
@@ -11,11 +11,6 @@ import ./pager { Pager }
 import ./schedule { Update, is_in_time, is_outcome }
 import ./slots
 import ./storage { Storage }
-import ./version
-
-data Header { size: Size, index: Index }
-
-Header is Bytes { is_saved = true }
 
 pub type Queue {
   pager: Pager,
@@ -41,7 +36,7 @@ pub spec fn Queue.is_sound(self) -> Bool {
 
 spec fn header_in(pages: [[u8]]) -> Header? {
   body = page_at(pages, header_page)
-  if body.size == page.body_size { decode_header(body) } else { none }
+  if body.size == page.body_size { Header.decode(body) } else { none }
 }
 
 // The certificates that these pages have, in the heap's order.
@@ -208,7 +203,7 @@ fn open(folder: Path, disk: ProofOnly<DiskModel> = placeholder()) -> Queue {
   }
 
   if pages.page_count == 0 { fail Refusal.no_queue }
-  header = pages.read(header_page, contents => decode_header(contents))
+  header = pages.read(header_page, contents => Header.decode(contents))
     else fail Damaged { problem: "the header isn't one that this program wrote" }
   if pages.page_count != layout.page_count(header.index.bucket_count) {
     fail Damaged { problem: "the page file isn't the size that its header gives" }
@@ -216,20 +211,6 @@ fn open(folder: Path, disk: ProofOnly<DiskModel> = placeholder()) -> Queue {
 
   spec certificates = slots.heap_in(pages.pages, header.size)
   Queue { pager: pages, header, certificates: proof_only(certificates) }
-}
-
-fn decode_header(contents: [u8]) -> Header? {
-  encoded = try version.after_magic(contents)
-  var at = 0
-  bytes.try_decode_at<Header>(encoded, edit at)
-}
-
-fn encode_header(header: Header) -> List<u8> {
-  claim result.size >= page.body_size and decode_header(result) == header
-
-  var body = concat([version.latest_magic, bytes.encode(header)])
-  body.grow_to(page.body_size, 0)
-  body
 }
 
 fn save(take queue: Queue) {
@@ -252,12 +233,12 @@ fn save(take queue: Queue) {
   }
 
   spec earlier = queue.pager.pages
-  queue.pager.write_header(encode_header(queue.header))
+  queue.pager.write_header(queue.header.encode())
   proof {
     slots.still_hold(queue.pager.pages, earlier, queue.certificates)
     index.still_leads(queue.header.index, queue.pager.pages, earlier)
     if queue.is_faithful() and (old queue).is_sound() {
-      prove queue.pager.pages[header_page] == encode_header(queue.header)
+      prove queue.pager.pages[header_page] == queue.header.encode()
       prove certificates_in(queue.pager.pages) == queue.certificates
       prove is_queue(queue.pager.pages)
     }
