@@ -1,4 +1,7 @@
-// The storage engine: a queue of certificates in a folder. It keeps the heap and the index in step.
+// The storage engine: a queue of certificates in a folder. This file says what makes one sound, and
+// opens and saves it.
+part queue_commands, queue_writes
+
 import io
 import ./certificate { Certificate, Entry, Name, has_no_repeats, times_queued }
 import ./disk_model { DiskModel, page_at, placeholder, recovered }
@@ -245,326 +248,4 @@ fn save(take queue: Queue) {
   }
 
   (take queue.pager).commit()
-}
-
-// Returns the certificate that's due soonest, and leaves it queued.
-pub fn Queue.next(edit self) -> Certificate? {
-  claim @certificates == old @certificates
-  claim if succeeds and @is_faithful() and (old self).is_sound() {
-    if result is some(first) {
-      @certificates.has(first) and every other in @certificates { not other.comes_before(first) }
-    } else {
-      @certificates.is_empty()
-    }
-  }
-
-  heap.top(@header.size, edit self)
-}
-
-// Returns the certificates whose deadlines are at or before a time, soonest first.
-pub fn Queue.due(edit self, by: Moment) -> List<Certificate> {
-  heap.due(@header.size, by, edit self)
-}
-
-pub fn Queue.list(edit self) -> List<Certificate> {
-  claim @certificates == old @certificates
-  claim if succeeds and @is_faithful() and (old self).is_sound() {
-    is_permutation(result, @certificates)
-      and every at in 1..result.size { not result[at].comes_before(result[at - 1]) }
-  }
-
-  var all = @read_all()
-  all.sort_with((a, b) => a.comes_before(b))
-  all
-}
-
-// Returns the certificates that expire at or before a time, earliest expiry first.
-pub fn Queue.expiring(edit self, by: Moment) -> List<Certificate> {
-  claim @certificates == old @certificates
-  claim if succeeds and @is_faithful() and (old self).is_sound() {
-    is_permutation(result, @certificates.filter(queued => queued.expires_by(by)))
-      and every at in 1..result.size { not result[at].expires_before(result[at - 1]) }
-  }
-
-  var found = @read_all()
-  found.retain(queued => queued.expires_by(by))
-  found.sort_with((a, b) => a.expires_before(b))
-  found
-}
-
-// This has to read most of the file anyway, so it makes sure that no page is out of date.
-fn Queue.read_all(edit self) -> List<Certificate> {
-  claim @only_read_since(old self)
-  claim if succeeds and @is_faithful() and @is_stored() { result == @certificates }
-
-  @pager.check()
-  var all = List<Certificate>()
-  for position in 0..@header.size { all.push(slots.get(edit @pager, position)) }
-
-  all
-}
-
-pub fn Queue.get(edit self, name: Name) -> Certificate {
-  claim if succeeds and @is_faithful() and (old self).is_sound() {
-    result.name == name and (old @certificates).has(result)
-  }
-
-  claim if fails :not_queued(_) and @is_faithful() and (old self).is_sound() {
-    times_queued(old @certificates, name) == 0
-  }
-
-  @locate(name).1
-}
-
-pub fn Queue.add(
-  edit self,
-  name: Name,
-  deadline: Moment,
-  expiry: Moment?,
-  now: Moment,
-) -> Certificate {
-  claim if @is_faithful() { (old self).is_faithful() }
-  claim if succeeds { result == Certificate { name, deadline, retries: 0, expiry } }
-  claim if succeeds { is_in_time(result, now) }
-  claim if succeeds and @is_faithful() and (old self).is_sound() {
-    @is_sound() and is_permutation(@certificates, old @certificates + [result])
-  }
-
-  claim if fails :already_queued(_) and @is_faithful() and (old self).is_sound() {
-    times_queued(old @certificates, name) > 0
-  }
-
-  if @find(name) is not none { fail Refusal.already_queued(name) }
-  added = Certificate { name, deadline, expiry }
-  schedule.check_deadline(added, now)
-  moves = heap.insert(@header.size, added, edit self)
-  @push(added)
-  @make_moves(moves)
-  proof certificate.adding_repeats_nothing(old @certificates, @certificates, added)
-  added
-}
-
-pub fn Queue.add_all(edit self, entries: [Entry], now: Moment) {
-  claim if @is_faithful() { (old self).is_faithful() }
-  claim if succeeds {
-    every added in newly_queued(entries) { is_in_time(added, now) }
-  }
-
-  claim if succeeds and @is_faithful() and (old self).is_sound() {
-    @is_sound() and is_permutation(@certificates, old @certificates + newly_queued(entries))
-  }
-
-  for done, entry in entries {
-    invariant if @is_faithful() { (old self).is_faithful() }
-    invariant if @is_faithful() and (old self).is_sound() {
-      @is_sound()
-        and is_permutation(@certificates, old @certificates + newly_queued(entries[..done]))
-    }
-
-    _ = @add(entry.name, entry.deadline, entry.expiry, now)
-  }
-}
-
-spec fn newly_queued(entries: [Entry]) -> [Certificate] {
-  entries.map(entry => Certificate {
-    name: entry.name,
-    deadline: entry.deadline,
-    expiry: entry.expiry,
-  })
-}
-
-pub fn Queue.remove(edit self, name: Name) -> Certificate {
-  claim if @is_faithful() { (old self).is_faithful() }
-  claim if succeeds { result.name == name }
-  claim if succeeds and @is_faithful() and (old self).is_sound() {
-    @is_sound() and is_permutation(@certificates + [result], old @certificates)
-  }
-
-  claim if fails :not_queued(_) and @is_faithful() and (old self).is_sound() {
-    times_queued(old @certificates, name) == 0
-  }
-
-  (position, removed) = @locate(name)
-  moves = heap.remove(@header.size, position, edit self)
-  @pop()
-  @make_moves(moves)
-  proof certificate.removing_repeats_nothing(old @certificates, @certificates, position)
-  removed
-}
-
-// Applies an update, and moves the certificate to its new deadline.
-pub fn Queue.apply(edit self, name: Name, update: Update, now: Moment) -> Certificate {
-  claim if @is_faithful() { (old self).is_faithful() }
-  claim if succeeds { result.name == name }
-
-  // It can only be left due after an expiry that's ahead if nothing about it has changed.
-  claim if succeeds and not is_in_time(result, now) {
-    update is :set_expiry(_) and last Queue.locate returned found and result == found.1
-  }
-
-  claim if succeeds and update is :retry_at(deadline) { result.deadline == deadline }
-  claim before heap.update(_, at, changed, _) {
-    last Queue.locate returned found and at == found.0 and is_outcome(found.1, changed, update, now)
-  }
-
-  claim if succeeds and @is_faithful() and (old self).is_sound() {
-    @is_sound() and any position, was in old @certificates {
-      was.name == name
-        and is_outcome(was, result, update, now)
-        and is_permutation(@certificates, (old @certificates).with_item_at(position, result))
-    }
-  }
-
-  claim if succeeds and @is_faithful() and (old self).is_sound() {
-    schedule.is_applied(old @certificates, @certificates, name, update, now)
-  }
-
-  claim if fails :not_queued(_) and @is_faithful() and (old self).is_sound() {
-    times_queued(old @certificates, name) == 0
-  }
-
-  (position, current) = @locate(name)
-  updated = schedule.apply(current, update, now)
-  moves = heap.update(@header.size, position, updated, edit self)
-  @make_moves(moves)
-  proof certificate.replacing_repeats_nothing(old @certificates, @certificates, position, updated)
-  proof schedule.replacing_applies(old @certificates, @certificates, position, updated, update, now)
-  updated
-}
-
-// Reads every page, and fails unless the heap is in order and the index agrees with it.
-pub fn Queue.check(edit self) {
-  @pager.check()
-  for position in 0..@header.size {
-    certificate = slots.get(edit @pager, position)
-    if position > 0 and certificate.comes_before(slots.get(edit @pager, heap.parent(position))) {
-      fail Damaged { problem: "{certificate.name} is out of order" }
-    }
-
-    // A name that's queued twice is found at only one of its positions.
-    if @find(certificate.name)?.0 != position {
-      fail Damaged { problem: "the index doesn't lead to {certificate.name}" }
-    }
-  }
-
-  if @header.index.size(edit @pager) != @header.size {
-    fail Damaged { problem: "the index has more links than the heap has certificates" }
-  }
-}
-
-fn Queue.locate(edit self, name: Name) -> (Size, Certificate) {
-  claim if fails :not_queued(_) and @is_faithful() and (old self).is_sound() {
-    times_queued(old @certificates, name) == 0
-  }
-
-  @find(name) else fail Refusal.not_queued(name)
-}
-
-fn Queue.find(edit self, name: Name) -> (Size, Certificate)? {
-  claim @only_read_since(old self)
-  claim if succeeds and result is none and @is_faithful() and @is_stored() {
-    times_queued(@certificates, name) == 0
-  }
-
-  claim if succeeds and result is some((position, found)) {
-    position < @header.size
-      and found.name == name
-      and if @is_faithful() and @is_stored() { @certificates[position] == found }
-  }
-
-  candidates = @header.index.candidates(edit @pager, name)
-  for done, position in candidates {
-    invariant if @is_faithful() and @is_stored() {
-      every tried in candidates[..done] {
-        tried < @header.size and @certificates[tried].name != name
-      }
-    }
-
-    if position >= @header.size {
-      fail Damaged { problem: "the index points outside the heap" }
-    }
-
-    candidate = slots.get(edit @pager, position)
-    if candidate.name == name { return (position, candidate) }
-  }
-
-  none
-}
-
-// Only `push`, `pop` and `make_moves` write to the heap. Each leaves the index with exactly one
-// link for each position, under the name that's there.
-fn Queue.push(edit self, added: Certificate) {
-  require @header.size < slots.max_positions
-  claim if @is_faithful() { (old self).is_faithful() }
-  claim if succeeds { @certificates == old @certificates + [added] }
-  claim if succeeds and @is_faithful() and (old self).is_stored() { @is_stored() }
-
-  if not layout.has_room(@header.index.bucket_count, @header.size) { @grow() }
-  spec grown = @pager.pages
-  slots.put(edit @pager, @header.size, added)
-  proof index.still_leads(@header.index, @pager.pages, grown)
-  @certificates = proof_only(@certificates + [added])
-  spec earlier = @pager.pages
-  @header.index.link(edit @pager, added.name, @header.size)
-  proof slots.still_hold(@pager.pages, earlier, @certificates)
-  @header.size += 1
-}
-
-fn Queue.grow(edit self) {
-  claim if @is_faithful() { (old self).is_faithful() }
-  claim @certificates == old @certificates
-  claim if succeeds and @is_faithful() and (old self).is_stored() { @is_stored() }
-
-  for _ in 0..layout.pages_per_group {
-    invariant @is_faithful() == (old self).is_faithful()
-    invariant if @is_faithful() { (old @pager.pages).is_prefix_of(@pager.pages) }
-
-    @pager.append()
-  }
-
-  proof index.still_leads(@header.index, @pager.pages, old @pager.pages)
-  @header.index.add_bucket(edit @pager)
-  proof slots.still_hold(@pager.pages, old @pager.pages, @certificates)
-}
-
-fn Queue.pop(edit self) {
-  claim if @is_faithful() { (old self).is_faithful() }
-  claim if succeeds and @is_faithful() and (old self).is_stored() {
-    @is_stored()
-      and @certificates == (old @certificates)[..@header.size]
-      and @header.size == old @header.size - 1
-  }
-
-  @header.size -= 1
-  last = slots.get(edit @pager, @header.size)
-  @header.index.unlink(edit @pager, last.name, @header.size)
-  proof slots.still_hold(@pager.pages, old @pager.pages, @certificates)
-  spec unlinked = @pager.pages
-  slots.clear(edit @pager, @header.size)
-  proof index.still_leads(@header.index, @pager.pages, unlinked)
-  @certificates = proof_only(@certificates.first_items(@header.size))
-}
-
-fn Queue.make_moves(edit self, moves: [Move]) {
-  claim if @is_faithful() { (old self).is_faithful() }
-  claim if succeeds { @certificates == after_moves(old @certificates, moves) }
-  claim if succeeds and @is_faithful() and (old self).is_stored() { @is_stored() }
-
-  for done, move in moves {
-    invariant @certificates == after_moves(old @certificates, moves[..done])
-    invariant if @is_faithful() and (old self).is_stored() { @is_stored() }
-
-    replaced = slots.get(edit @pager, move.position)
-    spec before_move = @pager.pages
-    slots.put(edit @pager, move.position, move.certificate)
-    proof index.still_leads(@header.index, @pager.pages, before_move)
-    @certificates = proof_only(after_moves(old @certificates, moves[..done + 1]))
-    spec earlier = @pager.pages
-    if replaced.name != move.certificate.name {
-      @header.index.unlink(edit @pager, replaced.name, move.position)
-      @header.index.link(edit @pager, move.certificate.name, move.position)
-    }
-
-    proof slots.still_hold(@pager.pages, earlier, @certificates)
-  }
 }
