@@ -18,6 +18,9 @@ fn is_one_word(text: Str) -> Bool {
 
 pub data Certificate { name: Name, deadline: Moment, retries: Size = 0, expiry: Moment? = none }
 
+// A certificate starts with a retry count of 0.
+pub type NewCertificate = Certificate where it.retries == 0
+
 // The earlier deadline goes first, and names settle a tie.
 pub fn Certificate.comes_before(self, other: Certificate) -> Bool {
   claim if @deadline != other.deadline { result == (@deadline < other.deadline) }
@@ -98,40 +101,4 @@ pub fn Certificate.line(self) -> Text {
   var line = "{@name} {time.Timestamp.of(@deadline)} {@retries}"
   if @expiry is some(expiry) { line.add(" {time.Timestamp.of(expiry)}") }
   line
-}
-
-// A time after the year 9999 couldn't be printed.
-pub fn is_too_distant(moment: Moment) -> Bool { moment.ms() > time.max_millis }
-
-// Reads a date, which stands for the start of that day in UTC, an RFC 3339 time, or a length of
-// time from now, such as +6h.
-pub fn parse_time(text: Str, now: Moment) -> Moment? {
-  if text.strip_prefix("+") is some(length) {
-    wait = try time.parse_duration(length)
-    later = now + wait
-
-    return if wait >= 0s and not is_too_distant(later) { later } else { none }
-  }
-
-  if time.Date.parse(text) is some(date) { date.start_of_day() } else { time.parse(text) }
-}
-
-// A line of an import.
-pub data Entry { name: Name, deadline: Moment, expiry: Moment? }
-
-// With tabs between the columns, two words that aren't in the first two would be misread.
-pub fn has_empty_cell(line: [u8]) -> Bool {
-  indent = line[..line.size - line.trim_start().size]
-  (indent.has('\t') or line.trim().count(byte => byte == '\t') > 1) and line.words().count() == 2
-}
-
-// Reads a line with a name, a deadline and perhaps an expiry.
-pub fn parse_entry(line: [u8], now: Moment) -> Entry? {
-  words = (try line.utf8()).words().list()
-  if not (2 <= words.size <= 3) { return none }
-  Entry {
-    name: try Name.of(words[0]),
-    deadline: try parse_time(words[1], now),
-    expiry: if words.size == 3 { try parse_time(words[2], now) } else { none },
-  }
 }

@@ -2,12 +2,14 @@
 import cli
 import io
 import system
-import ./certificate { Certificate, Entry, Name }
+import ./certificate { Certificate, Name }
+import ./import_lines { BadLine }
 import ./page { Damaged }
 import ./pager { Unconfirmed }
 import ./queue { Refusal }
 import ./schedule { Update, Conflict, TooDistant }
 import ./storage { Storage }
+import ./times
 
 // There's no way round the redo log.
 claim never uses files except [
@@ -57,39 +59,13 @@ Command is cli.Cli { import_lines as "import" }
 data BadInput { problem: Text }
 
 fn read_time(text: Str, now: Moment) -> Moment {
-  certificate.parse_time(text, now) else fail BadInput {
+  times.parse(text, now) else fail BadInput {
     problem: "\"{text}\" isn't a time such as 2027-03-01, 2027-03-01T09:30:00Z or +6h",
   }
 }
 
 fn read_time_or_now(text: Str?, now: Moment) -> Moment {
   if text is some(given) { read_time(given, now) } else { now }
-}
-
-// Any line may begin with these, if the input is several files that were joined.
-fn without_byte_order_marks(line: [u8]) -> [u8] {
-  var rest = line
-  while rest.strip_prefix("\u{feff}") is some(after) { rest = after }
-  rest
-}
-
-// Reads all of standard input before the queue is opened, so that a slow pipe holds nobody up.
-fn read_entries(now: Moment) -> List<Entry> {
-  var entries = List<Entry>(), line_number = 0
-  io.each_stdin_line(raw_line => {
-    line_number += 1
-    line = without_byte_order_marks(raw_line)
-    if line.trim().is_empty() { return }
-    if certificate.has_empty_cell(line) {
-      fail BadInput { problem: "line {line_number} has an empty cell" }
-    }
-
-    entry = certificate.parse_entry(line, now)
-      else fail BadInput { problem: "line {line_number} isn't a valid name and time" }
-    entries.push(entry)
-  })
-
-  entries
 }
 
 // Returns the certificates to print. By then any change is saved, and other runs can go ahead.
@@ -103,11 +79,13 @@ fn run(folder: Path, options: Options) -> List<Certificate> {
     :add(name, time, expiry_text) => {
       deadline = read_time(time, now)
       expiry: Moment? = if expiry_text is some(text) { read_time(text, now) } else { none }
-      [queue.change(folder, renewals => renewals.add(name, deadline, expiry, now))]
+      added = Certificate { name, deadline, expiry }
+      [queue.change(folder, renewals => renewals.add(added, now))]
     }
     :import_lines => {
-      entries = read_entries(now)
-      queue.change(folder, renewals => renewals.add_all(entries, now))
+      // It's all read before the queue is opened, so that a slow pipe holds nobody up.
+      added = import_lines.read(now)
+      queue.change(folder, renewals => renewals.add_all(added, now))
       []
     }
     :remove(name) => [queue.change(folder, renewals => renewals.remove(name))]
@@ -167,6 +145,7 @@ fn main() -> u8 {
       Refusal(refusal) => report(1, explain(refusal))
       Conflict(conflict) => report(1, explain_conflict(conflict))
       BadInput(input) => report(2, input.problem)
+      BadLine(line) => report(2, "line {line.number} {line.flaw.message}")
       TooDistant(late) => report(2, "the deadline for {late.name} would be after the year 9999")
       io.Error(cause) => report(3, "{cause}")
       Damaged(damage) => report(4, "the queue is damaged: {damage.problem}")

@@ -3,7 +3,7 @@
 part queue_commands, queue_writes
 
 import io
-import ./certificate { Certificate, Entry, Name, has_no_repeats, times_queued }
+import ./certificate { Certificate, Name, NewCertificate, has_no_repeats, times_queued }
 import ./disk_model { DiskModel, page_at, placeholder, recovered }
 import ./header { Header }
 import ./heap { Move, after_moves, is_ordered }

@@ -7,6 +7,10 @@ with Fs, Disk, FileInfo, FileControl = FakeDisk.new()
 
 const now = Moment.epoch()
 
+fn Queue.add_due(edit self, name: Name, second: Int, expiry: Moment? = none) -> Certificate {
+  @add(Certificate { name, deadline: Moment.from_seconds(second), expiry }, now)
+}
+
 // The model is written from the spec. Its times count from now, and an Int is in seconds.
 data Row { deadline: Duration, retries: Size = 0, expiry: Int? = none }
 type Model { entries: Map<Text, Row> = Map() }
@@ -80,7 +84,7 @@ fn Model.answer(self, action: Action, name: Name, second: Int, expiry: Int?) -> 
 fn Queue.answer(edit self, action: Action, name: Name, second: Int, expiry: Int?) -> Certificate {
   deadline = Moment.from_seconds(second)
   match action {
-    :add => @add(name, deadline, expiry.map(end => Moment.from_seconds(end)), now)
+    :add => @add_due(name, second, expiry.map(end => Moment.from_seconds(end)))
     :remove => @remove(name)
     :retry => @apply(name, :retry_at(deadline), now)
     :retry_later => @apply(name, :retry, now)
@@ -215,7 +219,7 @@ test "long names, distant deadlines and large counts are kept as certificates mo
 test "a change that fails halfway saves nothing" {
   create("q")
   expect change("q", queue => {
-    _ = queue.add("a", Moment.epoch(), none, now)
+    _ = queue.add_due("a", 0)
     queue.remove("b")
   }) fails :not_queued(_)
 
@@ -229,7 +233,7 @@ test "a backup that's moved into place during a change loses nothing" {
   create("q")
 
   expect change("q", queue => {
-    _ = queue.add("a", Moment.epoch(), none, now)
+    _ = queue.add_due("a", 0)
     io.rename("q", "old")
     io.rename("backup", "q")
   }) fails pager.Unconfirmed { .. }
@@ -281,8 +285,8 @@ test "a check finds flaws that checksums can't" {
   create("q")
   flaw = each(Flaw.all)
   change("q", queue => {
-    a = queue.add("a", Moment.from_seconds(1), none, now)
-    b = queue.add("b", Moment.from_seconds(2), none, now)
+    a = queue.add_due("a", 1)
+    b = queue.add_due("b", 2)
     match flaw {
       :out_of_order => slots.put(edit queue.pager, 1, Certificate { ..b, deadline: Moment.epoch() })
       :queued_twice => queue.push(a)
@@ -297,7 +301,7 @@ test "a check finds flaws that checksums can't" {
 
 test "a check finds a changed byte anywhere in the file" (position: u16) {
   create("q")
-  _ = change("q", queue => queue.add("a", Moment.epoch(), none, now))
+  _ = change("q", queue => queue.add_due("a", 0))
   at = Int(position) % Fs.files["q/pages"].size
   Fs.files["q/pages"][at] ^= 1
   expect view("q", queue => queue.check()) fails Damaged { .. }
@@ -312,12 +316,7 @@ fn put_back(earlier: [u8], number: Int) {
 }
 
 fn add_many(count: Int, expiry: Moment? = none) {
-  change(
-    "q",
-    queue => for number in 0..count {
-      _ = queue.add("c{number}", Moment.from_seconds(number), expiry, now)
-    },
-  )
+  change("q", queue => for number in 0..count { _ = queue.add_due("c{number}", number, expiry) })
 }
 
 test "any page that's put back as it was is found, even after another change" {
@@ -331,9 +330,7 @@ test "any page that's put back as it was is found, even after another change" {
   expect changed.size >= 5  // the header, a bucket and three levels
 
   put_back(earlier, changed[each(0..changed.size)])
-  if each(false, true) {
-    _ = change("q", queue => queue.add("late", Moment.from_seconds(900), none, now))
-  }
+  if each(false, true) { _ = change("q", queue => queue.add_due("late", 900)) }
 
   expect view("q", queue => queue.check()) fails Damaged { problem: "a page is out of date" }
   expect view("q", queue => queue.list()) fails Damaged { problem: "a page is out of date" }
@@ -442,7 +439,7 @@ test "the page file's format stays as it is" {
   change(
     "q",
     queue => for number in 0..200 {
-      _ = queue.add("c{number}", Moment.from_seconds(number), none, now)
+      _ = queue.add_due("c{number}", number)
       _ = queue.apply("c{number}", :retry_at(Moment.from_seconds(-number)), now)
     },
   )

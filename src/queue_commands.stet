@@ -70,26 +70,19 @@ pub fn Queue.get(edit self, name: Name) -> Certificate {
   @locate(name).1
 }
 
-pub fn Queue.add(
-  edit self,
-  name: Name,
-  deadline: Moment,
-  expiry: Moment?,
-  now: Moment,
-) -> Certificate {
+pub fn Queue.add(edit self, added: NewCertificate, now: Moment) -> Certificate {
   claim if @is_faithful() { (old self).is_faithful() }
-  claim if succeeds { result == Certificate { name, deadline, retries: 0, expiry } }
+  claim if succeeds { result == added and result.retries == 0 }
   claim if succeeds { is_in_time(result, now) }
   claim if succeeds and @is_faithful() and (old self).is_sound() {
     @is_sound() and is_permutation(@certificates, old @certificates + [result])
   }
 
   claim if fails :already_queued(_) and @is_faithful() and (old self).is_sound() {
-    times_queued(old @certificates, name) > 0
+    times_queued(old @certificates, added.name) > 0
   }
 
-  if @find(name) is not none { fail Refusal.already_queued(name) }
-  added = Certificate { name, deadline, expiry }
+  if @find(added.name) is not none { fail Refusal.already_queued(added.name) }
   schedule.check_deadline(added, now)
   moves = heap.insert(@header.size, added, edit self)
   @push(added)
@@ -98,33 +91,24 @@ pub fn Queue.add(
   added
 }
 
-pub fn Queue.add_all(edit self, entries: [Entry], now: Moment) {
+pub fn Queue.add_all(edit self, all_added: [NewCertificate], now: Moment) {
   claim if @is_faithful() { (old self).is_faithful() }
   claim if succeeds {
-    every added in newly_queued(entries) { is_in_time(added, now) }
+    every added in all_added { added.retries == 0 and is_in_time(added, now) }
   }
 
   claim if succeeds and @is_faithful() and (old self).is_sound() {
-    @is_sound() and is_permutation(@certificates, old @certificates + newly_queued(entries))
+    @is_sound() and is_permutation(@certificates, old @certificates + all_added)
   }
 
-  for done, entry in entries {
+  for done, added in all_added {
     invariant if @is_faithful() { (old self).is_faithful() }
     invariant if @is_faithful() and (old self).is_sound() {
-      @is_sound()
-        and is_permutation(@certificates, old @certificates + newly_queued(entries[..done]))
+      @is_sound() and is_permutation(@certificates, old @certificates + all_added[..done])
     }
 
-    _ = @add(entry.name, entry.deadline, entry.expiry, now)
+    _ = @add(added, now)
   }
-}
-
-spec fn newly_queued(entries: [Entry]) -> [Certificate] {
-  entries.map(entry => Certificate {
-    name: entry.name,
-    deadline: entry.deadline,
-    expiry: entry.expiry,
-  })
 }
 
 pub fn Queue.remove(edit self, name: Name) -> Certificate {

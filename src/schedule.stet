@@ -1,6 +1,7 @@
 // The rules for a certificate's deadline, and what each update to it changes. An expiry is
 // ahead if it's later than now.
-import ./certificate { Certificate, Name, has_no_repeats, is_too_distant, times_queued }
+import ./certificate { Certificate, Name, has_no_repeats, times_queued }
+import ./times { is_too_distant }
 
 const first_wait = 1h
 const longest_wait = 24h
