@@ -28,9 +28,12 @@ pub spec fn is_in_time(certificate: Certificate, now: Moment) -> Bool {
 pub fn check_deadline(certificate: Certificate, now: Moment) {
   claim succeeds == is_in_time(certificate, now)
 
-  if certificate.expiry is some(expiry) and now < expiry < certificate.deadline {
-    fail Conflict.deadline_after_expiry(certificate.name)
-  }
+  if is_late(certificate, now) { fail Conflict.deadline_after_expiry(certificate.name) }
+}
+
+// Its deadline is later than an expiry that's ahead.
+fn is_late(certificate: Certificate, now: Moment) -> Bool {
+  certificate.expiry is some(expiry) and now < expiry < certificate.deadline
 }
 
 // Returns the certificate as it is after the update.
@@ -80,20 +83,21 @@ pub fn apply(was: Certificate, update: Update, now: Moment) -> Certificate {
     :renewed(expiry) => {
       if was.expiry == expiry { fail Conflict.same_expiry(was.name) }
       if expiry <= now { fail Conflict.expiry_not_ahead(was.name) }
-      Certificate { name: was.name, deadline: renewal_deadline(expiry, now), retries: 0, expiry }
+      deadline = two_thirds_of_the_way(now, expiry)
+      Certificate { name: was.name, deadline, retries: 0, expiry }
     }
     :set_expiry(expiry) => {
       if was.expiry == expiry { return was }
-      would_be_late = now < expiry < was.deadline
-      deadline = if would_be_late { renewal_deadline(expiry, now) } else { was.deadline }
-      Certificate { ..was, deadline, expiry }
+      var changed = Certificate { ..was, expiry }
+      if is_late(changed, now) { changed.deadline = two_thirds_of_the_way(now, expiry) }
+      changed
     }
   }
 }
 
-// Two thirds of the way from now to the expiry, rounded down.
-fn renewal_deadline(expiry: Moment, now: Moment) -> Moment {
-  now + (expiry - now).micros() * 2 / 3 * 1us
+// It's rounded down to the microsecond.
+fn two_thirds_of_the_way(from: Moment, to: Moment) -> Moment {
+  from + (to - from).micros() * 2 / 3 * 1us
 }
 
 fn retried(was: Certificate, deadline: Moment, now: Moment) -> Certificate {
@@ -110,7 +114,8 @@ fn retry_deadline(was: Certificate, now: Moment) -> Moment {
   if expiry > now { min(deadline, expiry) } else { deadline }
 }
 
-// The ticket's three steps for a retry with no time, in microseconds.
+// The deadline for a retry with no time, in microseconds. The wait doubles up to a day. It's at
+// most half of the time left but at least 15 minutes, and it stops at an expiry that's ahead.
 spec fn retry_micros(was: Certificate, now: Moment) -> Int {
   hours = if was.retries < 5 { [1, 2, 4, 8, 16][was.retries] } else { 24 }
   usual = hours * 3_600_000_000
