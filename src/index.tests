@@ -1,17 +1,9 @@
-import io
 import system { FakeDisk }
 import ./certificate { Certificate }
-import ./pager as pagers
+import ./page_helpers { pager_with }
 import ./slots
 
 with Fs, Disk, FileInfo, FileControl = FakeDisk.new()
-
-fn pager_with(groups: Size) -> Pager {
-  io.make_folders("q")
-  var pager = pagers.open("q")
-  for _ in 0..layout.page_count(groups) { pager.append() }
-  pager
-}
 
 test "every name is still found after each split, until it's unlinked" {
   var pager = pager_with(10), index = Index { key: [7; 16], bucket_count: 1 }

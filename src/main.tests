@@ -3,6 +3,7 @@ import file_details
 import sim
 import tasks
 import server/scenarios { CommandResult, check_all_or_nothing, check_concurrent, run_command }
+import ./page_helpers { put_back }
 
 // Runs a command that has to succeed, and returns what it prints.
 fn output_of(arguments: Str, input: Str = "") -> Text {
@@ -496,7 +497,7 @@ test "list, expiring and check report a page that has gone back to what it was" 
     earlier = scenarios.read_file_bytes("q/pages") else panic("init makes this file")
     _ = output_of("retry a {each("2027-03-01", "2027-01-02")}")  // Only the first moves it.
     var pages = scenarios.read_file_bytes("q/pages") else panic("init makes this file")
-    pages[2 * 4096..3 * 4096].copy_from(earlier[2 * 4096..3 * 4096])
+    put_back(edit pages, earlier, 2)
     scenarios.write_file("q/pages", pages)
     for command in ["list", "expiring", "check"] {
       expect_error("q {command}", 4, "the queue is damaged: a page is out of date")
@@ -516,7 +517,7 @@ test "two outdated pages don't hide each other" with scenarios {
     _ = output_of("add new.example 2027-04-01")
 
     var pages = file_at("q/pages")
-    for at in [47 * 4096, 179 * 4096] { pages[at..][..4096].copy_from(earlier[at..][..4096]) }
+    for number in [47, 179] { put_back(edit pages, earlier, number) }
     scenarios.write_file("q/pages", pages)
     for command in ["list", "expiring", "check"] {
       expect_error("q {command}", 4, "the queue is damaged: a page is out of date")

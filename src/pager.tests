@@ -1,6 +1,12 @@
 import system { FakeDisk }
+import ./page_helpers { page_in, put_back }
 
 with Fs, Disk, FileInfo, FileControl = FakeDisk.new()
+
+// Each commit or recovery here makes at most this many writes, syncs and other changes to the disk,
+// and this many calls in all. So a fault at each count up to these leaves none out.
+const max_disk_changes = 16
+const max_disk_calls = 60
 
 // Adds a page, and writes the mark on every page.
 fn grow_and_mark(mark: u8) {
@@ -52,13 +58,15 @@ test "edits that aren't committed are dropped" {
 test "the power may fail at any point in a commit, and again in its recovery" {
   set_time_limit(120s)
   start_with_two_pages()
-  first_cut = each(0..=16)
+  first_cut = each(0..=max_disk_changes)
   Disk.power_loss_after = first_cut
   was_done = try_third_commit()
-  if first_cut == 16 { expect not Fs.files.has("q/redo.log") and was_done }  // None was left out.
+
+  // None was left out.
+  if first_cut == max_disk_changes { expect not Fs.files.has("q/redo.log") and was_done }
   Disk.restart(each(0..5))
 
-  Disk.power_loss_after = each(0..=16)
+  Disk.power_loss_after = each(0..=max_disk_changes)
   _ = marks() catch _ { [] }
   Disk.restart(each(0..5))
   expect_old_or_new(was_done)
@@ -66,11 +74,11 @@ test "the power may fail at any point in a commit, and again in its recovery" {
 
 test "any write or sync may fail, and then the power during recovery" {
   start_with_two_pages()
-  Fs.failing_changes = [each(0..=16)]
+  Fs.failing_changes = [each(0..=max_disk_changes)]
   was_done = try_third_commit()
   Fs.failing_changes = []
 
-  Disk.power_loss_after = each(0..=16)
+  Disk.power_loss_after = each(0..=max_disk_changes)
   _ = marks() catch _ { [] }
   Disk.restart(each(0..5))
   expect_old_or_new(was_done)
@@ -117,7 +125,7 @@ test "a disk that can't swap names, or refuse to replace one, still recovers" {
 test "a commit may fail on top of one that's unfinished, and then the power" {
   set_time_limit(120s)
   start_with_two_pages()
-  Fs.failing_changes = [each(0..=16)]
+  Fs.failing_changes = [each(0..=max_disk_changes)]
   was_done = try_third_commit()
 
   Fs.failing_changes = [0]  // This stops any recovery.
@@ -125,7 +133,7 @@ test "a commit may fail on top of one that's unfinished, and then the power" {
   seen = pager.page_count
   expect seen == 3 or not was_done
   for number in 0..seen { pager.write(number, 0, [4]) }
-  Fs.failing_changes = [each(0..=16)]
+  Fs.failing_changes = [each(0..=max_disk_changes)]
   is_done = {
     pager.commit()
     true
@@ -170,10 +178,12 @@ fn marks_unless_unreadable() -> List<u8>? {
 test "whichever call fails, a change that's only in the log is read or the failure is reported" {
   strand_a_commit_in_the_log()
   Fs.free_bytes = 1_000_000
-  working_calls = each(0..=60)
+  working_calls = each(0..=max_disk_calls)
   Fs.failing_calls = [working_calls]
   expect marks_unless_unreadable() is none | some([2, 2, 3])
-  if working_calls == 60 { expect not Fs.failing_calls.is_empty() }  // None was left out.
+
+  // None was left out.
+  if working_calls == max_disk_calls { expect not Fs.failing_calls.is_empty() }
   Fs.failing_calls = []
   expect marks() == [2, 2, 3]
 }
@@ -213,9 +223,8 @@ test "any pages that are put back are found, however alike their changes" (
   expect (earlier.load_le32(checksum_at) ^ Fs.files["q/pages"].load_le32(checksum_at)) == flipped
 
   for number in 0..8 {
-    at = number * page_size
     if is_put_back[number] {
-      Fs.files["q/pages"][at..][..page_size].copy_from(earlier[at..][..page_size])
+      put_back(edit Fs.files["q/pages"], earlier, number)
       expect marks() fails Damaged { problem: "a page is out of date" }
     }
   }
@@ -272,10 +281,6 @@ test "a log is replayed on the pages that it came from or led to, and no others"
   }
 }
 
-fn page_in(file: [u8], number: Int) -> [u8]? {
-  file.slice(number * page_size, (number + 1) * page_size)
-}
-
 type Write = lost | torn | whole
 
 // Returns the file as a power cut might leave it, while this log was being written to it.
@@ -301,7 +306,8 @@ test "a log is replayed on a half-written file just if its own change could have
     for logged in versions[1..] {
       is_its_own = [0, 1, 2, 3, 4, 5].all(number => {
         (was, becomes) = (page_in(versions[logged.from].file, number), page_in(logged.file, number))
-        found = page_in(file, number) else return was is none
+        found = page_in(file, number)
+        if found.is_empty() { return was.is_empty() }
         was == found
           or becomes == found
           or (was != becomes and not page.is_intact(copy found, number))

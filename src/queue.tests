@@ -1,6 +1,8 @@
 import crc
 import random
 import system { FakeDisk }
+import ./page { page_size }
+import ./page_helpers { page_in, put_back }
 import ./redo
 
 with Fs, Disk, FileInfo, FileControl = FakeDisk.new()
@@ -9,6 +11,10 @@ const now = Moment.epoch()
 
 fn Queue.add_due(edit self, name: Name, second: Int, expiry: Moment? = none) -> Certificate {
   @add(Certificate { name, deadline: Moment.from_seconds(second), expiry }, now)
+}
+
+fn add_many(count: Int, expiry: Moment? = none) {
+  change("q", queue => for number in 0..count { _ = queue.add_due("c{number}", number, expiry) })
 }
 
 // The model is written from the spec. Its times count from now, and an Int is in seconds.
@@ -43,7 +49,7 @@ fn Model.in_order(self) -> List<Certificate> {
     .sorted_by(each_one => (each_one.deadline.micros(), each_one.name[..]))
 }
 
-type Action = add | remove | retry | retry_later | renewed | set_expiry
+type Action = add | remove | retry_at | retry | renewed | set_expiry
 
 // Two thirds of this is a whole number of seconds.
 fn renewed_until(second: Int) -> Int { second * 3 }
@@ -55,8 +61,8 @@ fn Model.answer(self, action: Action, name: Name, second: Int, expiry: Int?) -> 
     (:add, some(_)) => fail Refusal.already_queued(name)
     (_, none) => fail Refusal.not_queued(name)
     (:remove, some(_)) => return none
-    (:retry, some(row)) => Row { ..row, deadline: second * 1s, retries: row.retries + 1 }
-    (:retry_later, some(row)) => Row { ..row, deadline: row.wait() * 1s, retries: row.retries + 1 }
+    (:retry_at, some(row)) => Row { ..row, deadline: second * 1s, retries: row.retries + 1 }
+    (:retry, some(row)) => Row { ..row, deadline: row.wait() * 1s, retries: row.retries + 1 }
     (:renewed, some(row)) => {
       end = renewed_until(second)
       if row.expiry == end { fail schedule.Conflict.same_expiry(name) }
@@ -86,8 +92,8 @@ fn Queue.answer(edit self, action: Action, name: Name, second: Int, expiry: Int?
   match action {
     :add => @add_due(name, second, expiry.map(end => Moment.from_seconds(end)))
     :remove => @remove(name)
-    :retry => @apply(name, :retry_at(deadline), now)
-    :retry_later => @apply(name, :retry, now)
+    :retry_at => @apply(name, :retry_at(deadline), now)
+    :retry => @apply(name, :retry, now)
     :renewed => @apply(name, :renewed(Moment.from_seconds(renewed_until(second))), now)
     :set_expiry => @apply(name, :set_expiry(Moment.from_seconds(second)), now)
   }
@@ -170,7 +176,7 @@ test "a small queue agrees with the model after every change" (
 test "a queue agrees with the model as it grows to four levels, shrinks and grows again" {
   create("q")
   var model = Model {}, rng = random.new(each(1, 2))
-  for favored in [Action.add, :retry, :remove, :add] {
+  for favored in [Action.add, :retry_at, :remove, :add] {
     change(
       "q",
       queue => for _ in 0..1500 {
@@ -211,7 +217,7 @@ test "long names, distant deadlines and large counts are kept as certificates mo
   )
 
   for number, name in names {
-    change("q", queue => step(edit queue, edit model, :retry, name, year_9999 - number))
+    change("q", queue => step(edit queue, edit model, :retry_at, name, year_9999 - number))
     expect_same(model)
   }
 }
@@ -252,7 +258,7 @@ test "a queue has to be made, and only once" {
 test "a change to one of 3,000 certificates reads only a few of the 256 pages" {
   create("q")
   add_many(3000)
-  expect Fs.files["q/pages"].size == 256 * page.page_size
+  expect Fs.files["q/pages"].size == 256 * page_size
   reads = Disk.read_at.calls.size
   _ = change("q", queue => queue.apply("c0", :retry_at(Moment.from_seconds(5000)), now))
   expect 0 < Disk.read_at.calls.size - reads <= 9  // the header, and two for each level
@@ -307,29 +313,18 @@ test "a check finds a changed byte anywhere in the file" (position: u16) {
   expect view("q", queue => queue.check()) fails Damaged { .. }
 }
 
-fn page_of(file: [u8], number: Int) -> [u8] { file[number * page.page_size..][..page.page_size] }
-
-fn put_back(earlier: [u8], number: Int) {
-  Fs.files["q/pages"][number * page.page_size..][..page.page_size].copy_from(
-    page_of(earlier, number)
-  )
-}
-
-fn add_many(count: Int, expiry: Moment? = none) {
-  change("q", queue => for number in 0..count { _ = queue.add_due("c{number}", number, expiry) })
-}
-
 test "any page that's put back as it was is found, even after another change" {
   create("q")
   add_many(100)
   earlier = copy Fs.files["q/pages"]
   _ = change("q", queue => queue.apply("c0", :retry_at(Moment.from_seconds(500)), now))
   changed = List
-    .filled_by(earlier.size / page.page_size, number => number)
-    .filter(number => page_of(earlier, number) != page_of(Fs.files["q/pages"], number))
+    .filled_by(earlier.size / page_size, number => number)
+    .filter(number => page_in(earlier, number) != page_in(Fs.files["q/pages"], number))
   expect changed.size >= 5  // the header, a bucket and three levels
 
-  put_back(earlier, changed[each(0..changed.size)])
+  outdated = changed[each(0..changed.size)]
+  put_back(edit Fs.files["q/pages"], earlier, outdated)
   if each(false, true) { _ = change("q", queue => queue.add_due("late", 900)) }
 
   expect view("q", queue => queue.check()) fails Damaged { problem: "a page is out of date" }
@@ -341,7 +336,7 @@ fn kill_retry(name: Name, pages_written: Size) {
   Disk.resize.answer_next(:failed(:other))
   _ = reschedule("q", name, :retry, now)
   for entry in redo.decode(io.read("q/redo.log")).pages.entry_list()[..pages_written] {
-    io.open_to_write("q/pages").write_at(entry.key * page.page_size, entry.value)
+    io.open_to_write("q/pages").write_at(entry.key * page_size, entry.value)
   }
 }
 
@@ -376,7 +371,7 @@ fn rewrite_as(format: OldFormat) {
   file[..16].copy_from(format.magic)
   for number in reverse 0..file.size / 4096 {
     edit contents = file[number * 4096..][..4096]
-    contents.store_le32(4088, if number == page.header_page and format.has_total { sum } else { 0 })
+    contents.store_le32(4088, if number == header_page and format.has_total { sum } else { 0 })
     checksum = crc.crc32c(crc.crc32c(0, u64(number).le_bytes()), contents[..4092])
     contents.store_le32(4092, checksum)
     sum +%= checksum
@@ -398,7 +393,7 @@ test "an older queue can be read, and only its next change reads the whole file"
   expect Disk.read_at.calls.size - reads <= 10
 
   view("q", queue => queue.check())
-  put_back(earlier, layout.place_of(0).page)
+  put_back(edit Fs.files["q/pages"], earlier, layout.place_of(0).page)
   expect view("q", queue => queue.check()) fails Damaged { problem: "a page is out of date" }
 }
 
@@ -416,7 +411,7 @@ test "an older queue's next change doesn't hide an outdated page" {
   earlier = copy Fs.files["q/pages"]
   _ = reschedule("q", "c99", :retry, now)
   rewrite_as(:version_2)
-  put_back(earlier, layout.place_of(99).page)
+  put_back(edit Fs.files["q/pages"], earlier, layout.place_of(99).page)
   expect reschedule("q", "c0", :retry, now) fails Damaged { problem: "a page is out of date" }
   expect view("q", queue => queue.check()) fails Damaged { problem: "a page is out of date" }
 }
@@ -427,7 +422,7 @@ test "a header page that's put back from an older format is found too" {
   rewrite_as(each(OldFormat.all))
   earlier = copy Fs.files["q/pages"]
   for name in ["c0", "c99"] { _ = reschedule("q", name, :set_expiry(now + 1h), now) }
-  for number in 0..each(1..=3) { put_back(earlier, number) }
+  for number in 0..each(1..=3) { put_back(edit Fs.files["q/pages"], earlier, number) }
   expect view("q", queue => queue.check()) fails Damaged { problem: "a page is out of date" }
 }
 
@@ -445,11 +440,11 @@ test "the page file's format stays as it is" {
   )
 
   expect Fs.files["q/pages"].starts_with("renewal heap v3\n")
-  expect page.total_in(copy page_of(Fs.files["q/pages"], page.header_page)) == 2212280938
+  expect page.total_in(copy page_in(Fs.files["q/pages"], header_page)) == 2212280938
 
   // Without expiries, only the magic, the total and the marks tell it from version 1.
   rewrite_as(:version_1)
-  expect page.total_in(copy page_of(Fs.files["q/pages"], page.header_page)) == 2558925219
+  expect page.total_in(copy page_in(Fs.files["q/pages"], header_page)) == 2558925219
   rewrite_as(:first)
   expect crc.crc64(0, Fs.files["q/pages"]) == 14156968792181482986
 }
@@ -459,7 +454,7 @@ test "an expiry's place in the page file stays as it is" {
   expiry = Moment.epoch() + 258us
   change("q", queue => queue.push(Certificate { name: "a", deadline: expiry, retries: 3, expiry }))
   file = Fs.files["q/pages"]
-  expect page_of(file, 2)[14 * 272..][..18]
+  expect page_in(file, 2)[14 * 272..][..18]
     == [2, 1, 0, 0, 0, 0, 0, 0, 3, 0, 0, 0, 0, 0, 0, 128, 1, 'a']
-  expect page_of(file, 1).load_le64(3608 + 14 * 8) == 258
+  expect page_in(file, 1).load_le64(3608 + 14 * 8) == 258
 }

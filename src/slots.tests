@@ -1,28 +1,21 @@
-import io
 import system { FakeDisk }
 import ./page
+import ./page_helpers { pager_with }
 import ./pager as pagers
 
 with Fs, Disk, FileInfo, FileControl = FakeDisk.new()
 
 expect fanout * slot_size <= page.body_size
 
-fn two_groups() -> Pager {
-  io.make_folders("q")
-  var pager = pagers.open("q")
-  for _ in 0..layout.page_count(2) { pager.append() }
-  pager
-}
-
 test "a certificate reads back from its slot" (earlier: Certificate, certificate: Certificate) {
-  var pager = two_groups()
+  var pager = pager_with(2)
   put(edit pager, 45, earlier)
   put(edit pager, 45, certificate)
   expect get(edit pager, 45) == certificate
 }
 
 test "slots with the longest names don't disturb each other" {
-  var pager = two_groups()
+  var pager = pager_with(2)
   have_expiries = each(false, true)
   certificates = List.filled_by(106, number => Certificate {
     name: number.zero_pad(255),
