@@ -3,6 +3,7 @@ import file_details
 import sim
 import tasks
 import server/scenarios { CommandResult, check_all_or_nothing, check_concurrent, run_command }
+import ./page { page_size }
 import ./page_helpers { put_back }
 
 // Runs a command that has to succeed, and returns what it prints.
@@ -17,11 +18,62 @@ fn expect_error(arguments: Str, exit_code: Int, message: Str, input: Str = "") {
     == CommandResult { exit_code, stderr: "renewals: {message}\n" }
 }
 
+fn with_machine(scene: fn()) { scenarios.run(main, autostart: false, () => scene()) }
+
 // Runs a test's commands on a machine whose queue has a, b and c, due in that order.
 fn with_queue(scene: fn()) {
-  scenarios.run(main, autostart: false, () => {
+  with_machine(() => {
     _ = output_of("init")
     for entry in ["b 2027-02-01", "a 2027-01-01", "c 2027-03-01"] { _ = output_of("add {entry}") }
+    scene()
+  })
+}
+
+// The queue has three levels, and no free slot, so an add has to grow the file and split a bucket.
+fn fill_queue() {
+  _ = output_of("init")
+  entries = List.filled_by(46, number => "c{number} {2100 + number}-01-01\n")
+  _ = output_of("import", entries.join(""))
+}
+
+fn with_full_queue(scene: fn()) {
+  with_machine(() => {
+    fill_queue()
+    scene()
+  })
+}
+
+fn file_at(path: Str) -> List<u8> { scenarios.read_file_bytes(path) else panic("it's missing") }
+
+// The log of an add to a full queue fits in this, but the page file that it grows doesn't.
+const room_for_log_only = 10 * page_size
+const plenty_of_room = 1 << 30
+
+fn limit_file_size(size: Size) {
+  scenarios.main_host().edit_disk(disk => disk.max_file_size = size)
+}
+
+// Makes an add to a full queue, which is done, but can't get further than the log.
+fn leave_in_log(arguments: Str) {
+  limit_file_size(room_for_log_only)
+  outcome = run_command(arguments)
+  expect outcome.exit_code == 0 and outcome.stderr.contains("only in the redo log")
+  limit_file_size(plenty_of_room)
+}
+
+fn move(from: Path, to: Path) {
+  scenarios.main_host().run_function(() => io.rename(from, to, durable: false))
+}
+
+fn files_in(folder: Path) -> Map<Text, List<u8>> {
+  scenarios.main_host().run_function(() => {
+    Map.of(io.list_names(folder), name => (copy name, io.read("{folder}/{name}")))
+  })
+}
+
+fn with_files(files: [(Str, [u8])], scene: fn()) {
+  with_machine(() => {
+    for (name, contents) in files { scenarios.write_file("q/{name}", contents) }
     scene()
   })
 }
@@ -168,7 +220,7 @@ test "a deadline can't be later than an expiry that's ahead" with scenarios {
     (expiry, late) = ("2028-01-01T00:00:00Z", "2028-01-01T00:00:00.000001Z")
     just_before = "--now 2027-12-31T23:59:59.999999Z"
     expect output_of("add d {expiry} {expiry} {just_before}") == "d {expiry} 0 {expiry}\n"
-    before = scenarios.read_file_bytes("q/pages")
+    before = file_at("q/pages")
     for (command, name) in [
       ("add e {late} {expiry}", "e"),
       ("import", "e"),
@@ -178,7 +230,7 @@ test "a deadline can't be later than an expiry that's ahead" with scenarios {
       expect_error("q {command} {just_before}", 1, message, "f +1h\ne {late} {expiry}\n")
     }
 
-    expect scenarios.read_file_bytes("q/pages") == before
+    expect file_at("q/pages") == before
     expect output_of("retry d {expiry} {just_before}") == "d {expiry} 1 {expiry}\n"
 
     // Once it has expired, any deadline will do.
@@ -230,7 +282,7 @@ test "a renewal sets the expiry, the count and the deadline" with scenarios {
 test "a renewal that's refused changes nothing" with scenarios {
   with_queue(() => {
     _ = output_of("renewed a 2027-04-01 --now 2027-01-01")
-    before = scenarios.read_file_bytes("q/pages")
+    before = file_at("q/pages")
     expect_error("q renewed x +1h", 1, "x isn't queued")
     for expiry in ["+0s", "2000-01-01"] {
       expect_error("q renewed a {expiry}", 1, "the new expiry for a has to be later than now")
@@ -241,7 +293,7 @@ test "a renewal that's refused changes nothing" with scenarios {
     }
 
     for bad in ["", "soon", "+9000y"] { expect run_command("q renewed a {bad}").exit_code == 2 }
-    expect scenarios.read_file_bytes("q/pages") == before
+    expect file_at("q/pages") == before
   })
 }
 
@@ -262,7 +314,7 @@ test "expiring goes by expiry and name, whatever has happened to the deadlines" 
 }
 
 test "a round of failures, a renewal and what's expiring" with scenarios {
-  scenarios.run(main, autostart: false, () => {
+  with_machine(() => {
     now = "--now 2027-03-01T00:00:00Z"
     entries = """
       shop.example 2027-02-01 2027-03-01T01:20:00Z
@@ -299,7 +351,7 @@ test "a round of failures, a renewal and what's expiring" with scenarios {
 }
 
 test "expiries are recorded and corrected, with the deadlines and counts kept" with scenarios {
-  scenarios.run(main, autostart: false, () => {
+  with_machine(() => {
     entries = """
       shop.example 2027-02-20
       mail.example 2027-03-10 2028-04-09
@@ -362,24 +414,24 @@ test "setting the expiry that it has changes nothing, whatever the time is" with
   with_queue(() => {
     c = "c 2027-03-01T00:00:00Z 0 2027-02-01T00:00:00Z\n"
     expect output_of("set-expiry c 2027-02-01 --now 2027-02-02") == c
-    before = scenarios.read_file_bytes("q/pages")
+    before = file_at("q/pages")
     for now in ["2027-01-01", "2027-02-01", "2028-01-01"] {
       expect output_of("set-expiry c 2027-02-01 --now {now}") == c
     }
 
-    expect scenarios.read_file_bytes("q/pages") == before
+    expect file_at("q/pages") == before
   })
 }
 
 test "a set-expiry that's refused changes nothing" with scenarios {
   with_queue(() => {
-    before = scenarios.read_file_bytes("q/pages")
+    before = file_at("q/pages")
     expect_error("q set-expiry x +1h", 1, "x isn't queued")
     for bad in ["", "soon", "2027-02-30", "+3000000d", "9999-12-31T23:00:00-05:00"] {
       expect run_command("q set-expiry a {bad}").exit_code == 2
     }
 
-    expect scenarios.read_file_bytes("q/pages") == before
+    expect file_at("q/pages") == before
   })
 }
 
@@ -428,7 +480,7 @@ test "files that are joined import just their entries" (files: List<ImportFile>)
     }
   }
 
-  scenarios.run(main, autostart: false, () => {
+  with_machine(() => {
     _ = output_of("init")
     if files.flat_map(file => file.lines).find(:entry_after_tab) is some(at) {
       expect_error("q import", 2, "line {at + 1} has an empty cell", input)
@@ -452,7 +504,7 @@ test "a name that looks like an option can follow --" with scenarios {
 
 test "a request that's refused changes nothing" with scenarios {
   with_queue(() => {
-    before = scenarios.read_file_bytes("q/pages")
+    before = file_at("q/pages")
     expect_error("q add a 2030-01-01", 1, "a is already queued")
     for command in ["remove x", "retry x +1h", "show x"] {
       expect_error("q {command}", 1, "x isn't queued")
@@ -469,21 +521,21 @@ test "a request that's refused changes nothing" with scenarios {
       "\"soon\" isn't a time such as 2027-03-01, 2027-03-01T09:30:00Z or +6h",
     )
     expect run_command("q add {"x".repeat(256)} +1h").exit_code == 2
-    expect scenarios.read_file_bytes("q/pages") == before
+    expect file_at("q/pages") == before
   })
 }
 
 test "damage is reported" with scenarios {
   with_queue(() => {
     expect output_of("check") == ""
-    var pages = scenarios.read_file_bytes("q/pages") else panic("init makes this file")
-    pages[2 * 4096 + 9] ^= 1
+    var pages = file_at("q/pages")
+    pages[2 * page_size + 9] ^= 1
     scenarios.write_file("q/pages", pages)
     for command in ["next", "check", "retry a +1h"] {
       expect_error("q {command}", 4, "the queue is damaged: page 2 fails its checksum")
     }
 
-    scenarios.write_file("q/pages", pages[..5 * 4096])
+    scenarios.write_file("q/pages", pages[..5 * page_size])
     expect_error(
       "q next",
       4,
@@ -494,9 +546,9 @@ test "damage is reported" with scenarios {
 
 test "list, expiring and check report a page that has gone back to what it was" with scenarios {
   with_queue(() => {
-    earlier = scenarios.read_file_bytes("q/pages") else panic("init makes this file")
+    earlier = file_at("q/pages")
     _ = output_of("retry a {each("2027-03-01", "2027-01-02")}")  // Only the first moves it.
-    var pages = scenarios.read_file_bytes("q/pages") else panic("init makes this file")
+    var pages = file_at("q/pages")
     put_back(edit pages, earlier, 2)
     scenarios.write_file("q/pages", pages)
     for command in ["list", "expiring", "check"] {
@@ -505,10 +557,8 @@ test "list, expiring and check report a page that has gone back to what it was" 
   })
 }
 
-fn file_at(path: Str) -> List<u8> { scenarios.read_file_bytes(path) else panic("it's missing") }
-
 test "two outdated pages don't hide each other" with scenarios {
-  scenarios.run(main, autostart: false, () => {
+  with_machine(() => {
     _ = output_of("init")
     entries = List.filled_by(3000, number => "h{number.zero_pad(4)}.example 2027-03-01\n")
     _ = output_of("import", entries.join(""))
@@ -556,22 +606,9 @@ test "a reader that goes away ends the tool with 141" with scenarios {
   })
 }
 
-// The queue has three levels, and no free slot, so an add has to grow the file and split a bucket.
-fn with_full_queue(scene: fn()) {
-  scenarios.run(main, autostart: false, () => {
-    _ = output_of("init")
-    _ = output_of(
-      "import",
-      List.filled_by(46, number => "c{number} {2100 + number}-01-01\n").join(""),
-    )
-    scene()
-  })
-}
-
 test "each command warns while a change is only in the log" with scenarios {
   with_full_queue(() => {
-    // The log of the add fits, but the page file can't grow.
-    scenarios.main_host().edit_disk(disk => disk.max_file_size = 10 * 4096)
+    limit_file_size(room_for_log_only)
     added = "new 2000-01-01T00:00:00Z 0\n"
     warning = "warning: the latest change is only in the redo log for now: "
       + "\"q/pages\": it's too large\n"
@@ -580,21 +617,19 @@ test "each command warns while a change is only in the log" with scenarios {
     }
 
     // Now the log can't be saved again either.
-    scenarios.main_host().edit_disk(disk => disk.max_file_size = 4096)
+    limit_file_size(page_size)
     expect run_command("q next")
       == CommandResult { stdout: added, stderr: warning.replace("pages", "redo.log") }
 
-    scenarios.main_host().edit_disk(disk => disk.max_file_size = 1 << 30)
+    limit_file_size(plenty_of_room)
     expect output_of("next") == added and scenarios.read_file_bytes("q/redo.log") is none
   })
 }
 
 test "a log from an earlier backup is refused, and costs no certificate" with scenarios {
   with_full_queue(() => {
-    scenarios.main_host().edit_disk(disk => disk.max_file_size = 10 * 4096)
-    expect run_command("q add new 2000-01-01").exit_code == 0
-    log = scenarios.read_file_bytes("q/redo.log") else panic("the page file couldn't grow")
-    scenarios.main_host().edit_disk(disk => disk.max_file_size = 1 << 30)
+    leave_in_log("q add new 2000-01-01")
+    log = file_at("q/redo.log")
     _ = output_of("import", List.filled_by(100, number => "later{number} 2030-01-01\n").join(""))
     before = output_of("list")
 
@@ -606,17 +641,6 @@ test "a log from an earlier backup is refused, and costs no certificate" with sc
     scenarios.main_host().edit_disk(disk => { _ = disk.files.swap_remove("q/redo.log") })
     expect output_of("list") == before
   })
-}
-
-fn move(from: Path, to: Path) {
-  scenarios.main_host().run_function(() => io.rename(from, to, durable: false))
-}
-
-// Makes a change, which can't get further than the log.
-fn leave_in_log(arguments: Str) {
-  scenarios.main_host().edit_disk(disk => disk.max_file_size = 10 * 4096)
-  expect run_command(arguments).stderr.contains("only in the redo log")
-  scenarios.main_host().edit_disk(disk => disk.max_file_size = 1 << 30)
 }
 
 test "a backup that's moved in during a retry's last sync keeps its log" with scenarios {
@@ -674,12 +698,6 @@ fn Restore.carry_out(self) {
     move("backup/pages", "q/pages")
     if @has_log { move("backup/redo.log", "q/redo.log") }
   }
-}
-
-fn files_in(folder: Path) -> Map<Text, List<u8>> {
-  scenarios.main_host().run_function(() => {
-    Map.of(io.list_names(folder), name => (copy name, io.read("{folder}/{name}")))
-  })
 }
 
 // The backup starts as an exact copy, so nothing in its pages shows that it's another queue.
@@ -757,18 +775,11 @@ test "a page file that's a link is still followed" with scenarios {
 }
 
 // The last build before expiries wrote these files. Its last add is only in the log.
-const old_files = embed "before_expiries/"
-
-fn with_old_queue(scene: fn()) {
-  scenarios.run(main, autostart: false, () => {
-    for (name, contents) in old_files { scenarios.write_file("q/{name}", contents) }
-    scene()
-  })
-}
+const before_expiries = embed "before_expiries/"
 
 test "a queue from before expiries opens with nothing lost, even with a log waiting"
     with scenarios {
-  with_old_queue(() => {
+  with_files(before_expiries, () => {
     expect output_of("list")
       == "{"x".repeat(255)} 1960-01-01T00:00:00.000001Z 0\nlogged 2000-01-01T00:00:00Z 0\n"
         + List.filled_by(104, n => "c{n + 1} {2101 + n}-01-01T00:00:00Z 0\n").join("")
@@ -779,7 +790,7 @@ test "a queue from before expiries opens with nothing lost, even with a log wait
 }
 
 test "a certificate from before expiries can be given one, and no other changes" with scenarios {
-  with_old_queue(() => {
+  with_files(before_expiries, () => {
     others = output_of("due 2300-01-01")
     c0 = "c0 2301-01-01T00:00:00Z 2 2400-01-01T00:00:00Z\n"
     expect output_of("set-expiry c0 2400-01-01") == c0
@@ -789,11 +800,10 @@ test "a certificate from before expiries can be given one, and no other changes"
 }
 
 // The last build of version 2 wrote these, and was killed after two of the five pages of a retry.
-const version_2_files = embed "version_2/"
+const version_2 = embed "version_2/"
 
 test "a queue of version 2 opens with nothing lost, even halfway through a change" with scenarios {
-  scenarios.run(main, autostart: false, () => {
-    for (name, contents) in version_2_files { scenarios.write_file("q/{name}", contents) }
+  with_files(version_2, () => {
     others =
       List.filled_by(39, n => "c{n + 1} {2101 + n}-01-01T00:00:00Z 0 {2301 + n}-01-01T00:00:00Z\n")
     expect output_of("list") == others.join("") + "c0 2200-01-01T00:00:00Z 1 2300-01-01T00:00:00Z\n"
@@ -802,47 +812,39 @@ test "a queue of version 2 opens with nothing lost, even halfway through a chang
   })
 }
 
-table Change   | arguments: Str | input: Str = "" {
-  retry_later  | "q retry c0 2200-01-01"
-  retry_sooner | "q retry c45 2000-01-01"
-  add          | "q add new 2000-01-01"
-  remove       | "q remove c0"
-  import_two   | "q import"     | "x 2000-01-01\ny 2200-01-01\n"
+// Updating c0 or c46 moves it to a position whose expiry is on another page.
+fn fill_queue_with_expiries() {
+  _ = output_of("init")
+
+  // The soonest child of position 0 is 3, and the soonest child of that is 46.
+  entries = List.filled_by(47, n => {
+    year = if n == 0 { 2100 } else if n == 3 { 2101 } else { 2102 + n }
+    "c{n} {year}-01-01 {2300 + n}-01-01\n"
+  })
+
+  _ = output_of("import", entries.join(""))
+  _ = output_of("retry c0 2100-01-01")
+}
+
+table Change    | has_expiries: Bool | arguments: Str | input: Str = "" {
+  put_off       | false              | "q retry c0 2200-01-01"
+  bring_forward | false              | "q retry c45 2000-01-01"
+  add           | false              | "q add new 2000-01-01"
+  remove        | false              | "q remove c0"
+  import_two    | false              | "q import"     | "x 2000-01-01\ny 2200-01-01\n"
+  retry_at      | true               | "q retry c0 2200-01-01 --now 2190-01-01"
+  retry         | true               | "q retry c0 --now 2190-01-01"
+  renewed       | true               | "q renewed c0 2400-01-01 --now 2190-01-01"
+  set_expiry    | true               | "q set-expiry c46 2090-01-01 --now 2080-01-01"
 }
 
 // This tries a kill, a power cut and a failing disk at each file operation, and in the recovery.
 test "whatever fails, a change is made whole or not at all" with scenarios {
   set_time_limit(120s)
   change = each(Change.all)
-  with_full_queue(() => {
+  with_machine(() => {
+    if change.has_expiries { fill_queue_with_expiries() } else { fill_queue() }
     check_all_or_nothing(change.arguments, input: change.input, reads: ["q list", "q check"])
-  })
-}
-
-// Each of these moves its certificate to a position whose expiry is on another page.
-table Reschedule | arguments: Str {
-  retry_at       | "q retry c0 2200-01-01 --now 2190-01-01"
-  retry          | "q retry c0 --now 2190-01-01"
-  renewed        | "q renewed c0 2400-01-01 --now 2190-01-01"
-  set_expiry     | "q set-expiry c46 2090-01-01 --now 2080-01-01"
-}
-
-test "whatever fails, a deadline, a count and an expiry change together or not at all"
-    with scenarios {
-  set_time_limit(120s)
-  reschedule = each(Reschedule.all)
-  scenarios.run(main, autostart: false, () => {
-    _ = output_of("init")
-
-    // The soonest child of position 0 is 3, and the soonest child of that is 46.
-    entries = List.filled_by(47, n => {
-      year = if n == 0 { 2100 } else if n == 3 { 2101 } else { 2102 + n }
-      "c{n} {year}-01-01 {2300 + n}-01-01\n"
-    })
-
-    _ = output_of("import", entries.join(""))
-    _ = output_of("retry c0 2100-01-01")
-    check_all_or_nothing(reschedule.arguments, reads: ["q list", "q check"])
   })
 }
 
@@ -850,7 +852,7 @@ test "whatever fails, a queue from before expiries gets its first one or is as i
     with scenarios {
   set_time_limit(120s)
   command = each("renewed", "set-expiry")
-  with_old_queue(() => {
+  with_files(before_expiries, () => {
     check_all_or_nothing("q {command} logged 2400-01-01 --now 2190-01-01", reads: [
       "q list", "q check",
     ])
@@ -873,13 +875,11 @@ test "an interrupted retry leaves the old pair or the new, and what was shown la
 }
 
 test "whatever fails, init makes an empty queue or none" with scenarios {
-  scenarios.run(main, autostart: false, () => check_all_or_nothing("q init", reads: [
-    "q list", "q check",
-  ]))
+  with_machine(() => check_all_or_nothing("q init", reads: ["q list", "q check"]))
 }
 
 table Concurrent | arguments: Str {
-  retry          | "q retry a 2027-04-01"
+  retry_at       | "q retry a 2027-04-01"
   renewed        | "q renewed a 2027-03-01 --now 2027-01-01"
   set_expiry     | "q set-expiry a 2027-03-01 --now 2027-01-01"
   add            | "q add d 2026-01-01"
