@@ -95,6 +95,24 @@ test "a certificate is due from the moment of its deadline" with scenarios {
   })
 }
 
+test "ties go by name, byte by byte, however their deadlines were written" with scenarios {
+  with_machine(() => {
+    input = "\u{feff}b.example 2027-03-01\r\nlate.example 2027-03-01T00:00:00.000001Z\r\n"
+      + "\u{feff}B.example 2027-03-01T01:00:00+01:00\n-x.example 2027-02-01 2027-03-20"
+    expect output_of("init") == "" and output_of("import --now 2027-03-01", input) == ""
+    a = "a.example 2027-03-01T00:00:00Z 0 2027-03-31T00:00:00Z\n"
+    expect output_of("add a.example 2027-03-01 +30d --now 2027-03-01") == a
+    expect output_of("remove -- -x.example")
+      == "-x.example 2027-02-01T00:00:00Z 0 2027-03-20T00:00:00Z\n"
+
+    first = "B.example 2027-03-01T00:00:00Z 0\n"
+    tied = first + a + "b.example 2027-03-01T00:00:00Z 0\n"
+    expect output_of("next --now 2027-01-01") == first
+    expect output_of("due --now 2027-03-01") == tied
+    expect output_of("list") == tied + "late.example 2027-03-01T00:00:00.000001Z 0\n"
+  })
+}
+
 test "--now stands in for the clock, also in waits" with scenarios {
   with_queue(() => {
     a = "a 2027-01-01T00:00:00Z 0\n"

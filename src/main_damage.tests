@@ -26,6 +26,13 @@ test "damage is reported" with scenarios {
   })
 }
 
+test "a file that isn't a page file is reported as damaged" with scenarios {
+  with_machine(() => {
+    scenarios.write_file("q/pages", "not a page file\n")
+    expect_error("q check", 4, "the queue is damaged: the page file has been cut short")
+  })
+}
+
 test "list, expiring and check report a page that has gone back to what it was" with scenarios {
   with_queue(() => {
     earlier = file_at("q/pages")
