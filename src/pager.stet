@@ -8,7 +8,7 @@
 // in. What that means for the command depends on when it happens:
 //
 //                                    io.Error      Replaced
-//     in a recovery                  a warning     a warning
+//     while a log is replayed        a warning     a warning
 //     until a commit's log is saved  Unconfirmed   Unconfirmed
 //     while its pages are written    a warning     Unconfirmed, and the log may be withdrawn
 //     at its last look               Unconfirmed   Unconfirmed
